@@ -1,0 +1,3 @@
+// A symmetric map from pairs of keys to values.
+
+pub module
