@@ -1,3 +1,63 @@
 // A symmetric map from pairs of keys to values.
 
 pub module
+
+import ./rows { Rows }
+
+// A pair is filed in the row of each of its keys, so that either key can find and rank it. No
+// method lends a value for editing, since the two rows and their rankings have to change together.
+pub type PairMap<K: Key + Ordered + Copy + Owned, V: Ordered + Copy + Owned> {
+  rows: Rows<K, V>,
+  pub readonly size: Size,  // The number of pairs, each counted once.
+}
+
+// Why a change was refused. The map is then as it was.
+pub type Refusal = same_key | unordered_value
+
+Refusal is Shown {
+  fn text(self) -> Text {
+    match self {
+      :same_key => "a key can't be paired with itself"
+      :unordered_value => "a value can't be or hold a NaN"
+    }
+  }
+}
+
+pub fn PairMap.new() -> PairMap<K, V> { PairMap { rows: Rows.new(), size: 0 } }
+
+pub fn PairMap.is_empty(self) -> Bool { @size == 0 }
+
+// Returns the value between two keys, which may be given in either order.
+pub fn PairMap.get(self, a: K, b: K) -> read V? {
+  from self
+
+  @rows.get(a, b)
+}
+
+pub fn PairMap.has(self, a: K, b: K) -> Bool { @get(a, b) is not none }
+
+// Whether any pair mentions the key.
+pub fn PairMap.has_key(self, key: K) -> Bool { @rows.by_key.has(key) }
+
+// Stores the value between two different keys, and returns the one that it replaces, if any.
+pub fn PairMap.set(edit self, a: K, b: K, take value: V) -> ignorable V? fails Refusal {
+  if a == b { fail :same_key }
+  if not is_ordered(value) { fail :unordered_value }
+
+  _ = @rows.set(b, a, value)
+  previous = @rows.set(a, b, value)
+  if previous is none { @size += 1 }
+  previous
+}
+
+// Removes a pair and returns its value, or returns none if there was no such pair.
+pub fn PairMap.remove(edit self, a: K, b: K) -> ignorable V? {
+  removed = try @rows.remove(a, b)
+  _ = @rows.remove(b, a)
+  @size -= 1
+  removed
+}
+
+// A NaN is neither below nor above any number, so a row that held one would have no true minimum.
+// It's the only value that differs from itself, along with the lists and records that hold one.
+fn is_ordered<V: Equal>(value: V) -> Bool { value == value }

@@ -1,0 +1,46 @@
+import pairmap { PairMap }
+
+test "both orders of a pair reach one entry" {
+  var miles = PairMap<Text, Int>.new()
+  expect miles.is_empty()
+  expect miles.set("Bath", "York", 230) is none
+  expect miles.get("York", "Bath") == 230 and miles.has("York", "Bath")
+
+  expect miles.set("York", "Bath", 225) == 230
+  expect miles.get("Bath", "York") == 225 and miles.size == 1
+
+  expect miles.remove("York", "Bath") == 225
+  expect miles.remove("Bath", "York") is none
+  expect not miles.has("Bath", "York") and miles.is_empty()
+}
+
+test "a key is there for as long as it has a pair" {
+  var map = PairMap<Int, Int>.new()
+  map.set(1, 2, 0)
+  map.set(1, 3, 0)
+  map.remove(1, 2)
+  expect map.has_key(1) and map.has_key(3) and not map.has_key(2)
+}
+
+test "a key can't be paired with itself" {
+  var map = PairMap<Int, Int>.new()
+  expect map.set(1, 1, 0) fails :same_key
+  expect map.is_empty() and not map.has_key(1)
+  expect map.get(1, 1) is none and map.remove(1, 1) is none
+}
+
+data Route { hours: F64, changes: Int }
+Route is Ordered
+
+test "a NaN is refused, even inside a value" {
+  var map = PairMap<Int, F64>.new()
+  map.set(1, 2, F64.infinity())
+  expect map.set(1, 2, 0.0 / 0.0) fails :unordered_value
+  expect map.get(1, 2) == F64.infinity()
+
+  var routes = PairMap<Int, Route>.new()
+  expect routes.set(1, 2, Route { hours: 0.0 / 0.0, changes: 1 }) fails :unordered_value
+
+  var lists = PairMap<Int, List<F64>>.new()
+  expect lists.set(1, 2, [1.0, 0.0 / 0.0]) fails :unordered_value
+}

@@ -1,0 +1,68 @@
+// Compares the package with a plain list of pairs, which is searched from the start for each
+// answer.
+
+import pairmap { PairMap }
+import random
+
+type Model { pairs: List<ModelPair> = [] }
+data ModelPair { low: Int, high: Int, value: Int }
+
+fn ModelPair.joins(self, a: Int, b: Int) -> Bool { @low == min(a, b) and @high == max(a, b) }
+fn ModelPair.mentions(self, key: Int) -> Bool { @low == key or @high == key }
+
+fn Model.get(self, a: Int, b: Int) -> Int? { @pairs.first_where(pair => pair.joins(a, b))?.value }
+
+fn Model.remove(edit self, a: Int, b: Int) -> Int? {
+  removed = @get(a, b)
+  @pairs.retain(pair => not pair.joins(a, b))
+  removed
+}
+
+fn Model.set(edit self, a: Int, b: Int, value: Int) -> Int? {
+  previous = @remove(a, b)
+  @pairs.push(ModelPair { low: min(a, b), high: max(a, b), value })
+  previous
+}
+
+// There are few keys and values, so that steps often meet and tie.
+const key_count = 12
+type SmallKey = Int where 0 <= it < key_count
+type SmallValue = Int where -3 <= it <= 3
+
+type Step = set(SmallKey, SmallKey, SmallValue) | remove(SmallKey, SmallKey)
+
+fn take_step(edit map: PairMap<Int, Int>, edit model: Model, step: Step) {
+  match step {
+    :set(a, b, value) if a == b => expect map.set(a, b, value) fails :same_key
+    :set(a, b, value) => expect map.set(a, b, value) == model.set(a, b, value)
+    :remove(a, b) => expect map.remove(a, b) == model.remove(a, b)
+  }
+}
+
+fn expect_agreement(map: PairMap<Int, Int>, model: Model) {
+  expect map.size == model.pairs.size and map.is_empty() == model.pairs.is_empty()
+  for key in 0..key_count {
+    expect map.has_key(key) == model.pairs.any(pair => pair.mentions(key))
+    for other in 0..key_count { expect map.get(key, other) == model.get(key, other) }
+  }
+}
+
+fn expect_agreement_throughout(steps: [Step]) {
+  var map = PairMap<Int, Int>.new(), model = Model {}
+  for step in steps {
+    take_step(edit map, edit model, step)
+    expect_agreement(map, model)
+  }
+}
+
+test "it agrees with a list of pairs" (steps: List<Step>) { expect_agreement_throughout(steps) }
+
+// Generated lists are short and remove as often as they add, so they seldom fill a row.
+test "it agrees with a list of pairs when most keys are paired" (steps: List<Step>, seed: u16) {
+  var rng = random.new(seed), filling = List<Step>()
+  for _ in 0..80 {
+    filling.push(:set(rng.below(key_count), rng.below(key_count), rng.below(7) - 3))
+  }
+
+  expect_agreement_throughout(filling + steps)
+}
