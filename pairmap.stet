@@ -11,6 +11,12 @@ pub type PairMap<K: Key + Ordered + Copy + Owned, V: Ordered + Copy + Owned> {
   pub readonly size: Size,  // The number of pairs, each counted once.
 }
 
+// The other key of a pair, and the pair's value.
+pub data Partner<K, V> { key: K, value: V }
+
+// A pair and its value. In one that the map returns, `first` is the smaller key.
+pub data Pair<K, V> { first: K, second: K, value: V }
+
 // Why a change was refused. The map is then as it was.
 pub type Refusal = same_key | unordered_value
 
@@ -38,6 +44,21 @@ pub fn PairMap.has(self, a: K, b: K) -> Bool { @get(a, b) is not none }
 
 // Whether any pair mentions the key.
 pub fn PairMap.has_key(self, key: K) -> Bool { @rows.by_key.has(key) }
+
+// Returns the key's lowest-valued partner, and of several that tie, the one with the smallest key.
+pub fn PairMap.best_partner(self, key: K) -> Partner<K, V>? {
+  row = try @rows.by_key.get(key)
+  Partner { key: try row.least_key(), value: try row.least_value() }
+}
+
+// Returns the lowest-valued pair. A tie goes to the smallest `first`, and then the smallest
+// `second`.
+pub fn PairMap.lowest_pair(self) -> Pair<K, V>? {
+  // This is the smallest key in any of the lowest pairs, so its best partner is a larger one.
+  first = try @rows.minimums.least_key()
+  partner = try @best_partner(first)
+  Pair { first, second: partner.key, value: partner.value }
+}
 
 // Stores the value between two different keys, and returns the one that it replaces, if any.
 pub fn PairMap.set(edit self, a: K, b: K, take value: V) -> ignorable V? fails Refusal {

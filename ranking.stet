@@ -16,6 +16,8 @@ pub fn Ranking.least_key(self) -> read K? { @entries.key_at(try @winners.first()
 
 pub fn Ranking.least_value(self) -> read V? { @entries.value_at(try @winners.first()) }
 
+pub fn Ranking.is_least(self, key: K) -> Bool { @least_key() is some(least) and least == key }
+
 // Returns the value that was replaced, if there was one.
 pub fn Ranking.set(edit self, key: K, take value: V) -> V? {
   if @entries.position(key) is some(at) {

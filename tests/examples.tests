@@ -1,4 +1,4 @@
-import pairmap { PairMap }
+import pairmap { Pair, PairMap, Partner }
 
 test "both orders of a pair reach one entry" {
   var miles = PairMap<Text, Int>.new()
@@ -43,4 +43,45 @@ test "a NaN is refused, even inside a value" {
 
   var lists = PairMap<Int, List<F64>>.new()
   expect lists.set(1, 2, [1.0, 0.0 / 0.0]) fails :unordered_value
+}
+
+test "the best partner follows each change" {
+  var map = PairMap<Text, Int>.new()
+  expect map.best_partner("a") is none
+
+  map.set("a", "b", 5)
+  map.set("c", "a", 3)
+  map.set("a", "d", 4)
+  expect map.best_partner("a") == Partner<Text, Int> { key: "c", value: 3 }
+
+  map.set("a", "c", 9)
+  expect map.best_partner("a") == Partner<Text, Int> { key: "d", value: 4 }
+  expect map.best_partner("c") == Partner<Text, Int> { key: "a", value: 9 }
+
+  map.remove("d", "a")
+  expect map.best_partner("a") == Partner<Text, Int> { key: "b", value: 5 }
+  expect map.best_partner("d") is none
+}
+
+test "ties go by key order, whichever pair was stored first" {
+  tied = [(4, 1), (3, 2), (1, 5), (4, 2)]
+  start = each(0..4)
+  var map = PairMap<Int, Int>.new()
+  expect map.lowest_pair() is none
+
+  for (a, b) in tied[start..] + tied[..start] { map.set(a, b, 7) }
+  expect map.best_partner(2) == Partner { key: 3, value: 7 }
+  expect map.lowest_pair() == Pair { first: 1, second: 4, value: 7 }
+}
+
+test "the two zeros tie, and infinities and extreme keys rank like any others" {
+  var map = PairMap<Int, F64>.new()
+  map.set(0, Int.max_value(), -0.0)
+  map.set(0, Int.min_value(), 0.0)
+  map.set(0, 1, F64.infinity())
+  expect map.best_partner(0)?.key == Int.min_value()
+  expect map.best_partner(1) == Partner { key: 0, value: F64.infinity() }
+
+  map.set(2, 1, -F64.infinity())
+  expect map.lowest_pair() == Pair { first: 1, second: 2, value: -F64.infinity() }
 }

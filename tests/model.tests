@@ -1,7 +1,7 @@
 // Compares the package with a plain list of pairs, which is searched from the start for each
 // answer.
 
-import pairmap { PairMap }
+import pairmap { Pair, PairMap, Partner }
 import random
 
 type Model { pairs: List<ModelPair> = [] }
@@ -11,6 +11,17 @@ fn ModelPair.joins(self, a: Int, b: Int) -> Bool { @low == min(a, b) and @high =
 fn ModelPair.mentions(self, key: Int) -> Bool { @low == key or @high == key }
 
 fn Model.get(self, a: Int, b: Int) -> Int? { @pairs.first_where(pair => pair.joins(a, b))?.value }
+
+fn Model.pairs_in_order(self) -> List<Pair<Int, Int>> {
+  sorted = @pairs.sorted_by(pair => (pair.value, pair.low, pair.high))
+  sorted.map(pair => Pair { first: pair.low, second: pair.high, value: pair.value })
+}
+
+fn Model.partners(self, key: Int) -> List<Partner<Int, Int>> {
+  pairs = @pairs.filter(pair => pair.mentions(key))
+  partners = pairs.map(pair => Partner { key: pair.low + pair.high - key, value: pair.value })
+  partners.sorted_by(partner => (partner.value, partner.key))
+}
 
 fn Model.remove(edit self, a: Int, b: Int) -> Int? {
   removed = @get(a, b)
@@ -41,7 +52,9 @@ fn take_step(edit map: PairMap<Int, Int>, edit model: Model, step: Step) {
 
 fn expect_agreement(map: PairMap<Int, Int>, model: Model) {
   expect map.size == model.pairs.size and map.is_empty() == model.pairs.is_empty()
+  expect map.lowest_pair() == model.pairs_in_order().first()
   for key in 0..key_count {
+    expect map.best_partner(key) == model.partners(key).first()
     expect map.has_key(key) == model.pairs.any(pair => pair.mentions(key))
     for other in 0..key_count { expect map.get(key, other) == model.get(key, other) }
   }
