@@ -45,6 +45,39 @@ pub fn PairMap.has(self, a: K, b: K) -> Bool { @get(a, b) is not none }
 // Whether any pair mentions the key.
 pub fn PairMap.has_key(self, key: K) -> Bool { @rows.by_key.has(key) }
 
+// The number of keys that some pair mentions.
+pub fn PairMap.key_count(self) -> Size { @rows.by_key.size }
+
+pub fn PairMap.partner_count(self, key: K) -> Size { @rows.by_key.get(key)?.entries.size else 0 }
+
+// Lists the keys that some pair mentions, in key order.
+pub fn PairMap.keys(self) -> List<K> {
+  var keys = @rows.by_key.keys()
+  keys.sort()
+  keys
+}
+
+// Lists a key's partners from the lowest value up, with ties in key order.
+pub fn PairMap.partners(self, key: K) -> List<Partner<K, V>> {
+  row = @rows.by_key.get(key) else return []
+  var partners = row.entries.map((partner, value) => Partner { key: partner, value })
+  partners.sort_with((a, b) => a.value < b.value or (a.value == b.value and a.key < b.key))
+  partners
+}
+
+// Lists each pair once, from the lowest value up, with ties in order of `first` and then `second`.
+pub fn PairMap.pairs(self) -> List<Pair<K, V>> {
+  var pairs = List<Pair<K, V>>()
+  for first, row in @rows.by_key {
+    for second, value in row.entries {
+      if first < second { pairs.push(Pair { first, second, value }) }
+    }
+  }
+
+  pairs.sort_with(is_lower)
+  pairs
+}
+
 // Returns the key's lowest-valued partner, and of several that tie, the one with the smallest key.
 pub fn PairMap.best_partner(self, key: K) -> Partner<K, V>? {
   row = try @rows.by_key.get(key)
@@ -77,6 +110,12 @@ pub fn PairMap.remove(edit self, a: K, b: K) -> ignorable V? {
   _ = @rows.remove(b, a)
   @size -= 1
   removed
+}
+
+fn is_lower<K: Ordered, V: Ordered>(a: Pair<K, V>, b: Pair<K, V>) -> Bool {
+  if a.value != b.value { return a.value < b.value }
+  if a.first != b.first { return a.first < b.first }
+  a.second < b.second
 }
 
 // A NaN is neither below nor above any number, so a row that held one would have no true minimum.

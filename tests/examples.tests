@@ -85,3 +85,16 @@ test "the two zeros tie, and infinities and extreme keys rank like any others" {
   map.set(2, 1, -F64.infinity())
   expect map.lowest_pair() == Pair { first: 1, second: 2, value: -F64.infinity() }
 }
+
+test "partners and pairs are listed from the lowest up, and keys in their own order" {
+  var map = PairMap<Text, Int>.new()
+  expect map.keys().is_empty() and map.pairs().is_empty() and map.partners("b").is_empty()
+
+  map.set("d", "b", 1)
+  map.set("b", "a", 2)
+  map.set("c", "b", 1)
+  expect map.keys() == ["a", "b", "c", "d"] and map.key_count() == 4
+  expect map.partners("b").map(partner => "{partner.key}{partner.value}") == ["c1", "d1", "a2"]
+  expect map.partner_count("b") == 3 and map.partner_count("z") == 0
+  expect map.pairs().map(pair => "{pair.first}{pair.second}{pair.value}") == ["bc1", "bd1", "ab2"]
+}

@@ -52,12 +52,19 @@ fn take_step(edit map: PairMap<Int, Int>, edit model: Model, step: Step) {
 
 fn expect_agreement(map: PairMap<Int, Int>, model: Model) {
   expect map.size == model.pairs.size and map.is_empty() == model.pairs.is_empty()
-  expect map.lowest_pair() == model.pairs_in_order().first()
+  pairs = model.pairs_in_order()
+  expect map.pairs() == pairs and map.lowest_pair() == pairs.first()
+
+  var keys = List<Int>()
   for key in 0..key_count {
-    expect map.best_partner(key) == model.partners(key).first()
-    expect map.has_key(key) == model.pairs.any(pair => pair.mentions(key))
+    partners = model.partners(key)
+    if not partners.is_empty() { keys.push(key) }
+    expect map.partners(key) == partners and map.best_partner(key) == partners.first()
+    expect map.partner_count(key) == partners.size and map.has_key(key) == keys.has(key)
     for other in 0..key_count { expect map.get(key, other) == model.get(key, other) }
   }
+
+  expect map.keys() == keys and map.key_count() == keys.size
 }
 
 fn expect_agreement_throughout(steps: [Step]) {
