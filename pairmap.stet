@@ -112,6 +112,14 @@ pub fn PairMap.remove(edit self, a: K, b: K) -> ignorable V? {
   removed
 }
 
+// Removes every pair that mentions the key, and returns how many there were.
+pub fn PairMap.remove_key(edit self, key: K) -> ignorable Size {
+  partners = @rows.remove_row(key)
+  for partner, _ in partners { _ = @rows.remove(partner, key) }
+  @size -= partners.size
+  partners.size
+}
+
 fn is_lower<K: Ordered, V: Ordered>(a: Pair<K, V>, b: Pair<K, V>) -> Bool {
   if a.value != b.value { return a.value < b.value }
   if a.first != b.first { return a.first < b.first }

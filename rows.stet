@@ -35,6 +35,13 @@ pub fn Rows.remove(edit self, row: K, column: K) -> V? {
   removed
 }
 
+// Removes a whole row, and returns its values by column.
+pub fn Rows.remove_row(edit self, row: K) -> Map<K, V> {
+  ranking = @by_key.swap_remove(row) else return Map()
+  _ = @minimums.remove(row)
+  ranking.entries
+}
+
 fn record_minimum<K: Key + Ordered + Copy + Owned, V: Ordered + Copy + Owned>(
   edit minimums: Ranking<K, V>,
   row: K,

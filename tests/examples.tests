@@ -98,3 +98,15 @@ test "partners and pairs are listed from the lowest up, and keys in their own or
   expect map.partner_count("b") == 3 and map.partner_count("z") == 0
   expect map.pairs().map(pair => "{pair.first}{pair.second}{pair.value}") == ["bc1", "bd1", "ab2"]
 }
+
+test "removing a key removes all its pairs, and its partners fall back on their next best" {
+  var map = PairMap<Text, Int>.new()
+  map.set("hub", "a", 1)
+  map.set("b", "hub", 2)
+  map.set("hub", "leaf", 3)
+  map.set("a", "b", 9)
+
+  expect map.remove_key("hub") == 3 and map.remove_key("hub") == 0
+  expect map.keys() == ["a", "b"] and map.size == 1
+  expect map.best_partner("a")?.key == "b" and map.lowest_pair()?.value == 9
+}

@@ -35,18 +35,25 @@ fn Model.set(edit self, a: Int, b: Int, value: Int) -> Int? {
   previous
 }
 
+fn Model.remove_key(edit self, key: Int) -> Int {
+  count = @pairs.count(pair => pair.mentions(key))
+  @pairs.retain(pair => not pair.mentions(key))
+  count
+}
+
 // There are few keys and values, so that steps often meet and tie.
 const key_count = 12
 type SmallKey = Int where 0 <= it < key_count
 type SmallValue = Int where -3 <= it <= 3
 
-type Step = set(SmallKey, SmallKey, SmallValue) | remove(SmallKey, SmallKey)
+type Step = set(SmallKey, SmallKey, SmallValue) | remove(SmallKey, SmallKey) | remove_key(SmallKey)
 
 fn take_step(edit map: PairMap<Int, Int>, edit model: Model, step: Step) {
   match step {
     :set(a, b, value) if a == b => expect map.set(a, b, value) fails :same_key
     :set(a, b, value) => expect map.set(a, b, value) == model.set(a, b, value)
     :remove(a, b) => expect map.remove(a, b) == model.remove(a, b)
+    :remove_key(key) => expect map.remove_key(key) == model.remove_key(key)
   }
 }
 
