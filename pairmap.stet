@@ -17,13 +17,16 @@ pub data Partner<K, V> { key: K, value: V }
 // A pair and its value. In one that the map returns, `first` is the smaller key.
 pub data Pair<K, V> { first: K, second: K, value: V }
 
+// The values that two merging keys have toward a third key. At least one of them has one.
+pub type Sides<V> = both(kept: V, retired: V) | only_kept(V) | only_retired(V)
+
 // Why a change was refused. The map is then as it was.
 pub type Refusal = same_key | unordered_value
 
 Refusal is Shown {
   fn text(self) -> Text {
     match self {
-      :same_key => "a key can't be paired with itself"
+      :same_key => "a key can't be paired or merged with itself"
       :unordered_value => "a value can't be or hold a NaN"
     }
   }
@@ -97,7 +100,10 @@ pub fn PairMap.lowest_pair(self) -> Pair<K, V>? {
 pub fn PairMap.set(edit self, a: K, b: K, take value: V) -> ignorable V? fails Refusal {
   if a == b { fail :same_key }
   if not is_ordered(value) { fail :unordered_value }
+  @store(a, b, value)
+}
 
+fn PairMap.store(edit self, a: K, b: K, take value: V) -> ignorable V? {
   _ = @rows.set(b, a, value)
   previous = @rows.set(a, b, value)
   if previous is none { @size += 1 }
@@ -118,6 +124,64 @@ pub fn PairMap.remove_key(edit self, key: K) -> ignorable Size {
   for partner, _ in partners { _ = @rows.remove(partner, key) }
   @size -= partners.size
   partners.size
+}
+
+// Merges `retired` into `kept`, and returns the value that was between the two, if any.
+//
+// The rule is called once for each third key that's a partner of either, in key order. It returns
+// the kept key's new value toward that key, or none to leave them unpaired. If the rule fails or
+// returns a NaN, the merge fails and changes nothing.
+pub fn PairMap.merge<K: Key + Ordered + Copy + Owned, V: Ordered + Copy + Owned, E>(
+  edit self,
+  kept: K,
+  retired: K,
+  rule: fn(K, Sides<V>) -> V? fails E,
+) -> ignorable V? fails Refusal | E {
+  if kept == retired { fail :same_key }
+
+  // Every answer is in hand before the first edit, since an edit isn't undone by a failure.
+  var answers = List<(K, V?)>()
+  for third in @third_keys(kept, retired) {
+    answer = rule(third, @sides(kept, retired, third) else panic("it's a partner of one of them"))
+    if answer is some(value) and not is_ordered(value) { fail :unordered_value }
+    answers.push((third, answer))
+  }
+
+  between = @remove(kept, retired)
+  @remove_key(retired)
+  for (third, answer) in take answers {
+    if answer is some(value) { @store(kept, third, value) } else { @remove(kept, third) }
+  }
+
+  between
+}
+
+// Lists the other keys that are paired with either of these two, in key order.
+fn PairMap.third_keys(self, kept: K, retired: K) -> List<K> {
+  var thirds = List<K>()
+  if @rows.by_key.get(kept) is some(row) {
+    for third, _ in row.entries {
+      if third != retired { thirds.push(third) }
+    }
+  }
+
+  if @rows.by_key.get(retired) is some(row) {
+    for third, _ in row.entries {
+      if third != kept and not @has(kept, third) { thirds.push(third) }
+    }
+  }
+
+  thirds.sort()
+  thirds
+}
+
+fn PairMap.sides(self, kept: K, retired: K, third: K) -> Sides<V>? {
+  match (@get(kept, third), @get(retired, third)) {
+    (some(a), some(b)) => :both(a, b)
+    (some(a), none) => :only_kept(a)
+    (none, some(b)) => :only_retired(b)
+    (none, none) => none
+  }
 }
 
 fn is_lower<K: Ordered, V: Ordered>(a: Pair<K, V>, b: Pair<K, V>) -> Bool {

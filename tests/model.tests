@@ -1,7 +1,7 @@
 // Compares the package with a plain list of pairs, which is searched from the start for each
 // answer.
 
-import pairmap { Pair, PairMap, Partner }
+import pairmap { Pair, PairMap, Partner, Sides }
 import random
 
 type Model { pairs: List<ModelPair> = [] }
@@ -41,12 +41,47 @@ fn Model.remove_key(edit self, key: Int) -> Int {
   count
 }
 
+fn Model.merge(edit self, kept: Int, retired: Int) -> Int? {
+  before = copy self
+  _ = @remove_key(kept)
+  _ = @remove_key(retired)
+  for third in 0..key_count {
+    if third == kept or third == retired { continue }
+    sides: Sides<Int> = match (before.get(kept, third), before.get(retired, third)) {
+      (none, none) => continue
+      (some(value), none) => :only_kept(value)
+      (none, some(value)) => :only_retired(value)
+      (some(kept_value), some(retired_value)) => :both(kept_value, retired_value)
+    }
+
+    if lopsided_rule(third, sides) is some(value) { _ = @set(kept, third, value) }
+  }
+
+  before.get(kept, retired)
+}
+
+// Its answer depends on the third key and on which side is which, and it drops some pairs.
+fn lopsided_rule(third: Int, sides: Sides<Int>) -> Int? {
+  mixed = match sides {
+    :both(kept, retired) => 2 * kept - retired
+    :only_kept(value) => value + 1
+    :only_retired(value) => value - 1
+  }
+
+  value = (mixed + third).floor_mod(8) - 3
+  if value == 4 { none } else { value }
+}
+
 // There are few keys and values, so that steps often meet and tie.
 const key_count = 12
 type SmallKey = Int where 0 <= it < key_count
 type SmallValue = Int where -3 <= it <= 3
 
-type Step = set(SmallKey, SmallKey, SmallValue) | remove(SmallKey, SmallKey) | remove_key(SmallKey)
+type Step =
+  | set(SmallKey, SmallKey, SmallValue)
+  | remove(SmallKey, SmallKey)
+  | remove_key(SmallKey)
+  | merge(SmallKey, SmallKey)
 
 fn take_step(edit map: PairMap<Int, Int>, edit model: Model, step: Step) {
   match step {
@@ -54,6 +89,8 @@ fn take_step(edit map: PairMap<Int, Int>, edit model: Model, step: Step) {
     :set(a, b, value) => expect map.set(a, b, value) == model.set(a, b, value)
     :remove(a, b) => expect map.remove(a, b) == model.remove(a, b)
     :remove_key(key) => expect map.remove_key(key) == model.remove_key(key)
+    :merge(a, b) if a == b => expect map.merge(a, b, lopsided_rule) fails :same_key
+    :merge(a, b) => expect map.merge(a, b, lopsided_rule) == model.merge(a, b)
   }
 }
 
