@@ -104,6 +104,8 @@ pub fn PairMap.set(edit self, a: K, b: K, take value: V) -> ignorable V? fails R
 }
 
 fn PairMap.store(edit self, a: K, b: K, take value: V) -> ignorable V? {
+  proved require value == value
+
   _ = @rows.set(b, a, value)
   previous = @rows.set(a, b, value)
   if previous is none { @size += 1 }
@@ -142,6 +144,10 @@ pub fn PairMap.merge<K: Key + Ordered + Copy + Owned, V: Ordered + Copy + Owned,
   // Every answer is in hand before the first edit, since an edit isn't undone by a failure.
   var answers = List<(K, V?)>()
   for third in @third_keys(kept, retired) {
+    invariant every given in answers {
+      if given.1 is some(value) { value == value }
+    }
+
     answer = rule(third, @sides(kept, retired, third) else panic("it's a partner of one of them"))
     if answer is some(value) and not is_ordered(value) { fail :unordered_value }
     answers.push((third, answer))

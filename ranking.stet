@@ -5,23 +5,58 @@
 // children of position n are 2n + 1 and 2n + 2, and each position records the winner of its
 // subtree. A change only replays the matches above it, and unlike in a heap, no entry has to move.
 
+part proofs/tournament
+
 pub type Ranking<K: Key + Ordered + Copy + Owned, V: Ordered + Copy + Owned> {
   pub readonly entries: Map<K, V>,
   winners: List<Int>,
 }
+  claim @winners.size == @entries.size
+  claim every _, value in @entries { value == value }  // None is a NaN.
+  claim all_decided(@winners, @entries)
 
-pub fn Ranking.new() -> Ranking<K, V> { Ranking { entries: Map(), winners: [] } }
+pub fn Ranking.new() -> Ranking<K, V> {
+  claim result.entries.size == 0
 
-pub fn Ranking.least_key(self) -> read K? { @entries.key_at(try @winners.first()) }
+  Ranking { entries: Map(), winners: [] }
+}
 
-pub fn Ranking.least_value(self) -> read V? { @entries.value_at(try @winners.first()) }
+pub fn Ranking.least_key(self) -> read K? {
+  claim (result is none) == (@entries.size == 0)
+  claim if result is some(least) {
+    @entries.get(least) is some(lowest)
+      and every key, value in @entries { not ranks_before(value, key, lowest, least) }
+  }
+
+  @entries.key_at(try @winners.first())
+}
+
+pub fn Ranking.least_value(self) -> read V? {
+  claim if @least_key() is some(least) {
+    identical(result, @entries.get(least))
+  } else {
+    result is none
+  }
+
+  @entries.value_at(try @winners.first())
+}
 
 pub fn Ranking.is_least(self, key: K) -> Bool { @least_key() is some(least) and least == key }
 
 // Returns the value that was replaced, if there was one.
 pub fn Ranking.set(edit self, key: K, take value: V) -> V? {
+  proved require value == value
+  claim identical(result, (old @entries).get(key))
+  claim identical(@entries.get(key), some(old value))
+  claim every other: K {
+    other == key or identical(@entries.get(other), (old @entries).get(other))
+  }
+
+  claim @entries.size == old @entries.size + if result is none { 1 } else { 0 }
+
   if @entries.position(key) is some(at) {
     previous = replace(edit @entries.value_at(at), value)
+    proof after_change(@winners, old @entries, @entries, at)
     replay(edit @winners, @entries, start: at, changed: at)
     return previous
   }
@@ -29,11 +64,20 @@ pub fn Ranking.set(edit self, key: K, take value: V) -> V? {
   last = @entries.size
   @entries[key] = value
   @winners.push(last)
+  proof after_join(old @winners, old @entries, @entries)
   replay(edit @winners, @entries, start: last, changed: last)
   none
 }
 
 pub fn Ranking.remove(edit self, key: K) -> V? {
+  claim identical(result, (old @entries).get(key))
+  claim not @entries.has(key)
+  claim every other: K {
+    other == key or identical(@entries.get(other), (old @entries).get(other))
+  }
+
+  claim @entries.size == old @entries.size - if result is none { 0 } else { 1 }
+
   gap = try @entries.position(key)
 
   // The Map will move its last entry into the gap, so that entry leaves the tournament first, and
@@ -41,10 +85,12 @@ pub fn Ranking.remove(edit self, key: K) -> V? {
   last = @entries.size - 1
   @winners.truncate(last)
   if last > 0 {
+    proof after_leave(old @winners, @entries)
     replay(edit @winners, @entries, start: parent(last), changed: last)
   }
 
   removed = @entries.swap_remove(key)
+  proof after_change(@winners, old @entries, @entries, gap)
   if gap < last { replay(edit @winners, @entries, start: gap, changed: gap) }
   removed
 }
@@ -56,14 +102,24 @@ fn replay<K: Key + Ordered, V: Ordered>(
   start: Int,
   changed: Int,
 ) {
+  proved require winners.size <= entries.size and all_ordered(entries)
+  proved require awaits_replay(winners, entries, start, changed)
+  claim winners.size == old winners.size and all_decided(winners, entries)
+
   var at = start
   loop {
+    invariant winners.size == old winners.size and awaits_replay(winners, entries, at, changed)
     decreases at
 
     winner = play(winners, entries, at)
 
     // If the same entry goes on to the next round, the rest of the results stand.
-    if winner == winners[at] and winner != changed { return }
+    if winner == winners[at] and winner != changed {
+      proof rest_stands(winners, entries, at, changed)
+      return
+    }
+
+    proof next_round(winners, entries, at, changed, winner)
     winners[at] = winner
     if at == 0 { return }
     at = parent(at)
@@ -72,6 +128,14 @@ fn replay<K: Key + Ordered, V: Ordered>(
 
 // Returns the winner among the entry at `at` and the winners of its children.
 fn play<K: Key + Ordered, V: Ordered>(winners: [Int], entries: Map<K, V>, at: Int) -> Int {
+  proved require 0 <= at < winners.size <= entries.size and all_ordered(entries)
+  proved require every below in at + 1..winners.size {
+    wins(entries, winners.size, below, winners[below])
+  }
+
+  claim wins(entries, winners.size, at, result)
+
+  proof subtree_parts(at)
   var winner = at
   if winners.get(2 * at + 1) is some(left) and beats(entries, left, winner) { winner = left }
   if winners.get(2 * at + 2) is some(right) and beats(entries, right, winner) { winner = right }
@@ -84,3 +148,13 @@ fn beats<K: Key + Ordered, V: Ordered>(entries: Map<K, V>, a: Int, b: Int) -> Bo
 }
 
 fn parent(position: Int) -> Int { (position - 1) / 2 }
+
+// The order of entries, for claims: by value, and then by key.
+pub spec fn ranks_before<K: Exact + Ordered, V: Exact + Ordered>(
+  value: V,
+  key: K,
+  other_value: V,
+  other_key: K,
+) -> Bool {
+  value < other_value or (value == other_value and key < other_key)
+}

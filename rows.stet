@@ -19,6 +19,8 @@ pub fn Rows.get(self, row: K, column: K) -> read V? {
 
 // Returns the value that was replaced, if there was one.
 pub fn Rows.set(edit self, row: K, column: K, take value: V) -> V? {
+  proved require value == value
+
   edit ranking = @by_key.get_or_insert(row, Ranking.new())
   was_least = ranking.is_least(column)
   previous = ranking.set(column, value)
