@@ -10,6 +10,9 @@ pub type PairMap<K: Key + Ordered + Copy + Owned, V: Ordered + Copy + Owned> {
   rows: Rows<K, V>,
   pub readonly size: Size,  // The number of pairs, each counted once.
 }
+  claim every a: K, b: K { identical(@rows.get(a, b), @rows.get(b, a)) }
+  claim every key: K { @rows.get(key, key) is none }
+  claim 2 * @size == @rows.cell_count()
 
 // The other key of a pair, and the pair's value.
 pub data Partner<K, V> { key: K, value: V }
@@ -32,7 +35,11 @@ Refusal is Shown {
   }
 }
 
-pub fn PairMap.new() -> PairMap<K, V> { PairMap { rows: Rows.new(), size: 0 } }
+pub fn PairMap.new() -> PairMap<K, V> {
+  claim result.size == 0 and every a: K, b: K { result.get(a, b) is none }
+
+  PairMap { rows: Rows.new(), size: 0 }
+}
 
 pub fn PairMap.is_empty(self) -> Bool { @size == 0 }
 
@@ -83,6 +90,13 @@ pub fn PairMap.pairs(self) -> List<Pair<K, V>> {
 
 // Returns the key's lowest-valued partner, and of several that tie, the one with the smallest key.
 pub fn PairMap.best_partner(self, key: K) -> Partner<K, V>? {
+  claim if result is some(best) { identical(@get(key, best.key), some(best.value)) }
+  claim every other: K {
+    if @get(key, other) is some(value) {
+      result is some(best) and (best.value < value or (best.value == value and best.key <= other))
+    }
+  }
+
   row = try @rows.by_key.get(key)
   Partner { key: try row.least_key(), value: try row.least_value() }
 }
@@ -90,6 +104,20 @@ pub fn PairMap.best_partner(self, key: K) -> Partner<K, V>? {
 // Returns the lowest-valued pair. A tie goes to the smallest `first`, and then the smallest
 // `second`.
 pub fn PairMap.lowest_pair(self) -> Pair<K, V>? {
+  claim if result is some(lowest) {
+    lowest.first < lowest.second
+      and identical(@get(lowest.first, lowest.second), some(lowest.value))
+  }
+
+  claim every a: K, b: K {
+    if @get(a, b) is some(value) {
+      result is some(lowest)
+        and (lowest.value < value
+          or (lowest.value == value
+            and (lowest.first < a or (lowest.first == a and lowest.second <= b))))
+    }
+  }
+
   // This is the smallest key in any of the lowest pairs, so its best partner is a larger one.
   first = try @rows.minimums.least_key()
   partner = try @best_partner(first)
@@ -98,13 +126,25 @@ pub fn PairMap.lowest_pair(self) -> Pair<K, V>? {
 
 // Stores the value between two different keys, and returns the one that it replaces, if any.
 pub fn PairMap.set(edit self, a: K, b: K, take value: V) -> ignorable V? fails Refusal {
+  claim fails == (a == b or old value != old value)
+  claim if fails { identical(self, old self) }
+  claim if succeeds {
+    identical(result, (old self).get(a, b))
+      and identical(@get(a, b), some(old value))
+      and @differs_only_at(old self, a, b)
+      and @size == old @size + if result is none { 1 } else { 0 }
+  }
+
   if a == b { fail :same_key }
   if not is_ordered(value) { fail :unordered_value }
   @store(a, b, value)
 }
 
 fn PairMap.store(edit self, a: K, b: K, take value: V) -> ignorable V? {
-  proved require value == value
+  proved require a != b and value == value
+  claim identical(result, (old self).get(a, b)) and identical(@get(a, b), some(old value))
+  claim @differs_only_at(old self, a, b)
+  claim @size == old @size + if result is none { 1 } else { 0 }
 
   _ = @rows.set(b, a, value)
   previous = @rows.set(a, b, value)
@@ -114,6 +154,10 @@ fn PairMap.store(edit self, a: K, b: K, take value: V) -> ignorable V? {
 
 // Removes a pair and returns its value, or returns none if there was no such pair.
 pub fn PairMap.remove(edit self, a: K, b: K) -> ignorable V? {
+  claim identical(result, (old self).get(a, b)) and @get(a, b) is none
+  claim @differs_only_at(old self, a, b)
+  claim @size == old @size - if result is none { 0 } else { 1 }
+
   removed = try @rows.remove(a, b)
   _ = @rows.remove(b, a)
   @size -= 1
@@ -122,8 +166,31 @@ pub fn PairMap.remove(edit self, a: K, b: K) -> ignorable V? {
 
 // Removes every pair that mentions the key, and returns how many there were.
 pub fn PairMap.remove_key(edit self, key: K) -> ignorable Size {
+  claim every a: K, b: K {
+    if a == key or b == key {
+      @get(a, b) is none
+    } else {
+      identical(@get(a, b), (old self).get(a, b))
+    }
+  }
+
+  claim @size == old @size - result
+
   partners = @rows.remove_row(key)
-  for partner, _ in partners { _ = @rows.remove(partner, key) }
+  for at in 0..partners.size {
+    invariant every a: K, b: K {
+      if a == key or (b == key and partners.position(a) is some(done) and done < at) {
+        @rows.get(a, b) is none
+      } else {
+        identical(@rows.get(a, b), (old @rows).get(a, b))
+      }
+    }
+
+    invariant @rows.cell_count() == (old @rows).cell_count() - partners.size - at
+
+    _ = @rows.remove(partners.key_at(at), key)
+  }
+
   @size -= partners.size
   partners.size
 }
@@ -145,7 +212,7 @@ pub fn PairMap.merge<K: Key + Ordered + Copy + Owned, V: Ordered + Copy + Owned,
   var answers = List<(K, V?)>()
   for third in @third_keys(kept, retired) {
     invariant every given in answers {
-      if given.1 is some(value) { value == value }
+      given.0 != kept and if given.1 is some(value) { value == value }
     }
 
     answer = rule(third, @sides(kept, retired, third) else panic("it's a partner of one of them"))
@@ -164,21 +231,22 @@ pub fn PairMap.merge<K: Key + Ordered + Copy + Owned, V: Ordered + Copy + Owned,
 
 // Lists the other keys that are paired with either of these two, in key order.
 fn PairMap.third_keys(self, kept: K, retired: K) -> List<K> {
-  var thirds = List<K>()
-  if @rows.by_key.get(kept) is some(row) {
-    for third, _ in row.entries {
-      if third != retired { thirds.push(third) }
-    }
+  claim every third: K {
+    result.has(third)
+      == (third != kept and third != retired and (@has(kept, third) or @has(retired, third)))
   }
 
-  if @rows.by_key.get(retired) is some(row) {
-    for third, _ in row.entries {
-      if third != kept and not @has(kept, third) { thirds.push(third) }
-    }
-  }
-
+  var thirds = @partner_keys(kept).filter(third => third != retired)
+  thirds.append(@partner_keys(retired).filter(third => third != kept and not @has(kept, third)))
   thirds.sort()
   thirds
+}
+
+fn PairMap.partner_keys(self, key: K) -> List<K> {
+  claim every other: K { result.has(other) == @has(key, other) }
+
+  row = @rows.by_key.get(key) else return []
+  row.entries.keys()
 }
 
 fn PairMap.sides(self, kept: K, retired: K, third: K) -> Sides<V>? {
@@ -199,3 +267,10 @@ fn is_lower<K: Ordered, V: Ordered>(a: Pair<K, V>, b: Pair<K, V>) -> Bool {
 // A NaN is neither below nor above any number, so a row that held one would have no true minimum.
 // It's the only value that differs from itself, along with the lists and records that hold one.
 fn is_ordered<V: Equal>(value: V) -> Bool { value == value }
+
+// For claims: every pair but that of a and b is the same in both maps.
+spec fn PairMap.differs_only_at(self, before: PairMap<K, V>, a: K, b: K) -> Bool {
+  every x: K, y: K {
+    (x == a and y == b) or (x == b and y == a) or identical(@get(x, y), before.get(x, y))
+  }
+}

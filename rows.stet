@@ -8,8 +8,17 @@ pub type Rows<K: Key + Ordered + Copy + Owned, V: Ordered + Copy + Owned> {
   pub readonly by_key: Map<K, Ranking<K, V>>,
   pub readonly minimums: Ranking<K, V>,  // The least value in each row.
 }
+  claim every row, ranking in @by_key {
+    ranking.least_value() is some(least) and @minimums.entries.get(row) == least
+  }
 
-pub fn Rows.new() -> Rows<K, V> { Rows { by_key: Map(), minimums: Ranking.new() } }
+  claim every row, _ in @minimums.entries { @by_key.has(row) }
+
+pub fn Rows.new() -> Rows<K, V> {
+  claim result.by_key.size == 0
+
+  Rows { by_key: Map(), minimums: Ranking.new() }
+}
 
 pub fn Rows.get(self, row: K, column: K) -> read V? {
   from self
@@ -20,6 +29,15 @@ pub fn Rows.get(self, row: K, column: K) -> read V? {
 // Returns the value that was replaced, if there was one.
 pub fn Rows.set(edit self, row: K, column: K, take value: V) -> V? {
   proved require value == value
+  claim identical(result, (old self).get(row, column))
+  claim every r: K, c: K {
+    identical(
+      @get(r, c),
+      if r == row and c == column { some(old value) } else { (old self).get(r, c) },
+    )
+  }
+
+  claim @cell_count() == (old self).cell_count() + if result is none { 1 } else { 0 }
 
   edit ranking = @by_key.get_or_insert(row, Ranking.new())
   was_least = ranking.is_least(column)
@@ -29,6 +47,17 @@ pub fn Rows.set(edit self, row: K, column: K, take value: V) -> V? {
 }
 
 pub fn Rows.remove(edit self, row: K, column: K) -> V? {
+  claim identical(result, (old self).get(row, column))
+  claim every r: K, c: K {
+    if r == row and c == column {
+      @get(r, c) is none
+    } else {
+      identical(@get(r, c), (old self).get(r, c))
+    }
+  }
+
+  claim @cell_count() == (old self).cell_count() - if result is none { 0 } else { 1 }
+
   edit ranking = try @by_key.get(row)
   was_least = ranking.is_least(column)
   removed = ranking.remove(column)
@@ -39,6 +68,13 @@ pub fn Rows.remove(edit self, row: K, column: K) -> V? {
 
 // Removes a whole row, and returns its values by column.
 pub fn Rows.remove_row(edit self, row: K) -> Map<K, V> {
+  claim every c: K { identical(result.get(c), (old self).get(row, c)) }
+  claim every r: K, c: K {
+    if r == row { @get(r, c) is none } else { identical(@get(r, c), (old self).get(r, c)) }
+  }
+
+  claim @cell_count() == (old self).cell_count() - result.size
+
   ranking = @by_key.swap_remove(row) else return Map()
   _ = @minimums.remove(row)
   ranking.entries
@@ -55,3 +91,5 @@ fn record_minimum<K: Key + Ordered + Copy + Owned, V: Ordered + Copy + Owned>(
     minimums.remove(row)
   }
 }
+
+pub spec fn Rows.cell_count(self) -> Int { @by_key.entry_list().sum(row => row.value.entries.size) }
