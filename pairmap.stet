@@ -53,7 +53,11 @@ pub fn PairMap.get(self, a: K, b: K) -> read V? {
 pub fn PairMap.has(self, a: K, b: K) -> Bool { @get(a, b) is not none }
 
 // Whether any pair mentions the key.
-pub fn PairMap.has_key(self, key: K) -> Bool { @rows.by_key.has(key) }
+pub fn PairMap.has_key(self, key: K) -> Bool {
+  claim result == any other: K { @has(key, other) }
+
+  @rows.by_key.has(key)
+}
 
 // The number of keys that some pair mentions.
 pub fn PairMap.key_count(self) -> Size { @rows.by_key.size }
@@ -206,27 +210,92 @@ pub fn PairMap.merge<K: Key + Ordered + Copy + Owned, V: Ordered + Copy + Owned,
   retired: K,
   rule: fn(K, Sides<V>) -> V? fails E,
 ) -> ignorable V? fails Refusal | E {
+  claim if kept == retired { fails }
+  claim if fails { identical(self, old self) }
+  claim if succeeds { identical(result, (old self).get(kept, retired)) }
+  claim if succeeds {
+    not @has_key(retired)
+      and every other: K { not @has(retired, other) and not @has(other, retired) }
+  }
+
+  claim if succeeds {
+    every third: K {
+      third == kept
+        or third == retired
+        or identical(
+          @get(kept, third),
+          match ((old self).get(kept, third), (old self).get(retired, third)) {
+            (some(a), some(b)) => rule(third, :both(a, b))
+            (some(a), none) => rule(third, :only_kept(a))
+            (none, some(b)) => rule(third, :only_retired(b))
+            (none, none) => none
+          },
+        )
+    }
+  }
+
+  claim every a: K, b: K {
+    a == kept
+      or a == retired
+      or b == kept
+      or b == retired
+      or identical(@get(a, b), (old self).get(a, b))
+  }
+
   if kept == retired { fail :same_key }
 
   // Every answer is in hand before the first edit, since an edit isn't undone by a failure.
-  var answers = List<(K, V?)>()
-  for third in @third_keys(kept, retired) {
-    invariant every given in answers {
-      given.0 != kept and if given.1 is some(value) { value == value }
-    }
+  thirds = @third_keys(kept, retired)
+  answers = thirds.map(third => {
+    rule(third, @sides(kept, retired, third) else panic("it's a partner of one of them"))
+  })
 
-    answer = rule(third, @sides(kept, retired, third) else panic("it's a partner of one of them"))
-    if answer is some(value) and not is_ordered(value) { fail :unordered_value }
-    answers.push((third, answer))
+  if answers.any(answer => answer is some(value) and not is_ordered(value)) {
+    fail :unordered_value
   }
 
   between = @remove(kept, retired)
   @remove_key(retired)
-  for (third, answer) in take answers {
-    if answer is some(value) { @store(kept, third, value) } else { @remove(kept, third) }
+  @store_all(kept, thirds, answers)
+  between
+}
+
+// Gives the key its value toward each partner, or removes their pair if the value is none.
+fn PairMap.store_all(edit self, key: K, partners: [K], values: [V?]) {
+  proved require partners.size == values.size and not partners.has(key)
+  proved require every value in values {
+    if value is some(it) { it == it }
   }
 
-  between
+  claim every other: K {
+    if partners.has(other) {
+      any at, partner in partners { partner == other and identical(@get(key, other), values[at]) }
+    } else {
+      identical(@get(key, other), (old self).get(key, other))
+    }
+  }
+
+  claim every a: K, b: K {
+    a == key or b == key or identical(@get(a, b), (old self).get(a, b))
+  }
+
+  for at, partner in partners {
+    invariant every other: K {
+      if partners[..at].has(other) {
+        any done in 0..at {
+          partners[done] == other and identical(@get(key, other), values[done])
+        }
+      } else {
+        identical(@get(key, other), (old self).get(key, other))
+      }
+    }
+
+    invariant every a: K, b: K {
+      a == key or b == key or identical(@get(a, b), (old self).get(a, b))
+    }
+
+    if values[at] is some(value) { @store(key, partner, value) } else { @remove(key, partner) }
+  }
 }
 
 // Lists the other keys that are paired with either of these two, in key order.
