@@ -66,6 +66,8 @@ pub fn PairMap.partner_count(self, key: K) -> Size { @rows.by_key.get(key)?.entr
 
 // Lists the keys that some pair mentions, in key order.
 pub fn PairMap.keys(self) -> List<K> {
+  claim every key: K { result.has(key) == @has_key(key) }
+
   var keys = @rows.by_key.keys()
   keys.sort()
   keys
@@ -73,6 +75,15 @@ pub fn PairMap.keys(self) -> List<K> {
 
 // Lists a key's partners from the lowest value up, with ties in key order.
 pub fn PairMap.partners(self, key: K) -> List<Partner<K, V>> {
+  claim every partner in result { identical(@get(key, partner.key), some(partner.value)) }
+  claim every other: K {
+    if @has(key, other) {
+      any partner in result { partner.key == other }
+    }
+  }
+
+  claim result.size == @partner_count(key)
+
   row = @rows.by_key.get(key) else return []
   var partners = row.entries.map((partner, value) => Partner { key: partner, value })
   partners.sort_with((a, b) => a.value < b.value or (a.value == b.value and a.key < b.key))

@@ -1,0 +1,87 @@
+// This file is only here for its proofs, and the package's users can't import it. A generic claim
+// is proved for the types and rules that something passes, so these functions pass them.
+
+import ./pairmap { PairMap, Sides }
+
+pub fn with_whole_numbers(
+  edit map: PairMap<Int, Int>,
+  a: Int,
+  b: Int,
+  value: Int,
+  rule_table: [Row<Int, Int>],
+) {
+  call_each_method(edit map, a, b, value, rule_table)
+}
+
+pub fn with_names_and_floats(
+  edit map: PairMap<Text, F64>,
+  a: Text,
+  b: Text,
+  value: F64,
+  rule_table: [Row<Text, F64>],
+) {
+  call_each_method(edit map, a, b, value, rule_table)
+}
+
+// A table of these stands for whatever a user's rule might answer in one merge.
+pub data Row<K, V> { third: K, sides: Sides<V>, answer: Answer<V> }
+pub type Answer<V> = value(V) | unpaired | failure
+pub data RuleFailed {}
+
+fn call_each_method<K: Key + Ordered + Copy + Owned, V: Ordered + Copy + Owned>(
+  edit map: PairMap<K, V>,
+  a: K,
+  b: K,
+  value: V,
+  rule_table: [Row<K, V>],
+) {
+  _ = (map.has_key(a), map.keys(), map.partners(a), map.best_partner(a), map.lowest_pair())
+  map.set(a, b, value)
+  map.remove(a, b)
+  map.remove_key(a)
+  map.merge(a, b, (third, sides) => look_up(rule_table, third, sides))
+  map = PairMap.new()
+}
+
+fn look_up<K: Equal, V: Equal + Copy>(rule_table: [Row<K, V>], third: K, sides: Sides<V>) -> V? {
+  row = try rule_table.first_where(row => row.third == third and row.sides == sides)
+  match row.answer {
+    :value(value) => value
+    :unpaired => none
+    :failure => fail RuleFailed {}
+  }
+}
+
+// Updating a pair the other way round never leaves a stale or a second entry behind.
+pub fn overwrite_in_reverse(
+  edit map: PairMap<Text, Int>,
+  a: Text,
+  b: Text,
+  stale: Int,
+  fresh: Int,
+) {
+  require a != b
+  claim succeeds and map.get(a, b) == fresh and map.get(b, a) == fresh
+  claim map.size <= old map.size + 1
+
+  map.set(a, b, stale)
+  map.set(b, a, fresh)
+}
+
+// A program that keeps merging the lowest pair is never refused, and is never offered the key that
+// it has just retired, or a pair that's closer than the one that it has just merged.
+pub fn merge_lowest_pair(edit map: PairMap<Text, F64>, key: Text) {
+  claim succeeds
+  claim if (old map).lowest_pair() is some(merged) {
+    map.best_partner(key)?.key != merged.second
+      and if map.lowest_pair() is some(next) {
+        next.first != merged.second and next.second != merged.second and next.value >= merged.value
+      }
+  }
+
+  lowest = map.lowest_pair() else return
+  map.merge(lowest.first, lowest.second, (_, sides) => match sides {
+    :both(kept, retired) => if kept < retired { kept } else { retired }
+    :only_kept(value) | :only_retired(value) => value
+  })
+}
