@@ -156,7 +156,7 @@ pub fn PairMap.set(edit self, a: K, b: K, take value: V) -> ignorable V? fails R
 }
 
 fn PairMap.store(edit self, a: K, b: K, take value: V) -> ignorable V? {
-  proved require a != b and value == value
+  require a != b and value == value
   claim identical(result, (old self).get(a, b)) and identical(@get(a, b), some(old value))
   claim @differs_only_at(old self, a, b)
   claim @size == old @size + if result is none { 1 } else { 0 }
@@ -273,11 +273,7 @@ pub fn PairMap.merge<K: Key + Ordered + Copy + Owned, V: Ordered + Copy + Owned,
 
 // Gives the key its value toward each partner, or removes their pair if the value is none.
 fn PairMap.store_all(edit self, key: K, partners: [K], values: [V?]) {
-  proved require partners.size == values.size and not partners.has(key)
-  proved require every value in values {
-    if value is some(it) { it == it }
-  }
-
+  require partners.size == values.size
   claim every other: K {
     if partners.has(other) {
       any at, partner in partners { partner == other and identical(@get(key, other), values[at]) }

@@ -45,7 +45,7 @@ pub fn Ranking.is_least(self, key: K) -> Bool { @least_key() is some(least) and 
 
 // Returns the value that was replaced, if there was one.
 pub fn Ranking.set(edit self, key: K, take value: V) -> V? {
-  proved require value == value
+  require value == value
   claim identical(result, (old @entries).get(key))
   claim identical(@entries.get(key), some(old value))
   claim every other: K {
@@ -102,24 +102,32 @@ fn replay<K: Key + Ordered, V: Ordered>(
   start: Int,
   changed: Int,
 ) {
-  proved require winners.size <= entries.size and all_ordered(entries)
-  proved require awaits_replay(winners, entries, start, changed)
-  claim winners.size == old winners.size and all_decided(winners, entries)
+  require 0 <= start < winners.size <= entries.size
+  spec was_ready = all_ordered(entries) and awaits_replay(old winners, entries, start, changed)
+  claim winners.size == old winners.size
+  claim if was_ready { all_decided(winners, entries) }
 
   var at = start
   loop {
-    invariant winners.size == old winners.size and awaits_replay(winners, entries, at, changed)
+    invariant winners.size == old winners.size and 0 <= at < winners.size
+    invariant if was_ready { awaits_replay(winners, entries, at, changed) }
     decreases at
 
     winner = play(winners, entries, at)
 
     // If the same entry goes on to the next round, the rest of the results stand.
     if winner == winners[at] and winner != changed {
-      proof rest_stands(winners, entries, at, changed)
+      prove if was_ready { all_decided(winners, entries) } by {
+        rest_stands(winners, entries, at, changed)
+      }
+
       return
     }
 
-    proof next_round(winners, entries, at, changed, winner)
+    proof {
+      if was_ready { next_round(winners, entries, at, changed, winner) }
+    }
+
     winners[at] = winner
     if at == 0 { return }
     at = parent(at)
@@ -128,12 +136,11 @@ fn replay<K: Key + Ordered, V: Ordered>(
 
 // Returns the winner among the entry at `at` and the winners of its children.
 fn play<K: Key + Ordered, V: Ordered>(winners: [Int], entries: Map<K, V>, at: Int) -> Int {
-  proved require 0 <= at < winners.size <= entries.size and all_ordered(entries)
-  proved require every below in at + 1..winners.size {
-    wins(entries, winners.size, below, winners[below])
-  }
+  require 0 <= at < winners.size <= entries.size
+  spec is_ready = all_ordered(entries)
+    and every below in at + 1..winners.size { wins(entries, winners.size, below, winners[below]) }
 
-  claim wins(entries, winners.size, at, result)
+  claim if is_ready { wins(entries, winners.size, at, result) }
 
   proof subtree_parts(at)
   var winner = at

@@ -28,7 +28,7 @@ pub fn Rows.get(self, row: K, column: K) -> read V? {
 
 // Returns the value that was replaced, if there was one.
 pub fn Rows.set(edit self, row: K, column: K, take value: V) -> V? {
-  proved require value == value
+  require value == value
   claim identical(result, (old self).get(row, column))
   claim every r: K, c: K {
     identical(
