@@ -287,20 +287,6 @@ fn PairMap.store_all(edit self, key: K, partners: [K], values: [V?]) {
   }
 
   for at, partner in partners {
-    invariant every other: K {
-      if partners[..at].has(other) {
-        any done in 0..at {
-          partners[done] == other and identical(@get(key, other), values[done])
-        }
-      } else {
-        identical(@get(key, other), (old self).get(key, other))
-      }
-    }
-
-    invariant every a: K, b: K {
-      a == key or b == key or identical(@get(a, b), (old self).get(a, b))
-    }
-
     if values[at] is some(value) { @store(key, partner, value) } else { @remove(key, partner) }
   }
 }

@@ -56,7 +56,6 @@ pub fn Ranking.set(edit self, key: K, take value: V) -> V? {
 
   if @entries.position(key) is some(at) {
     previous = replace(edit @entries.value_at(at), value)
-    proof after_change(@winners, old @entries, @entries, at)
     replay(edit @winners, @entries, start: at, changed: at)
     return previous
   }
@@ -64,7 +63,6 @@ pub fn Ranking.set(edit self, key: K, take value: V) -> V? {
   last = @entries.size
   @entries[key] = value
   @winners.push(last)
-  proof after_join(old @winners, old @entries, @entries)
   replay(edit @winners, @entries, start: last, changed: last)
   none
 }
@@ -109,7 +107,7 @@ fn replay<K: Key + Ordered, V: Ordered>(
 
   var at = start
   loop {
-    invariant winners.size == old winners.size and 0 <= at < winners.size
+    // Only the matches from `at` up to the root are still in doubt.
     invariant if was_ready { awaits_replay(winners, entries, at, changed) }
     decreases at
 

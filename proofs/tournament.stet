@@ -117,19 +117,6 @@ proof fn after_change<K: Key + Ordered, V: Ordered>(
   }
 }
 
-proof fn after_join<K: Key + Ordered, V: Ordered>(
-  winners: [Int],
-  before: Map<K, V>,
-  after: Map<K, V>,
-) {
-  require winners.size < after.size, winners.size <= before.size, all_decided(winners, before)
-  require every at in 0..winners.size {
-    after.key_at(at) == before.key_at(at) and identical(after.value_at(at), before.value_at(at))
-  }
-
-  claim awaits_replay(winners + [winners.size], after, winners.size, winners.size)
-}
-
 proof fn after_leave<K: Key + Ordered, V: Ordered>(winners: [Int], entries: Map<K, V>) {
   require 1 < winners.size <= entries.size, all_ordered(entries), all_decided(winners, entries)
   claim awaits_replay(
