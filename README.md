@@ -1,2 +1,69 @@
 # pairmap
-A symmetric map from pairs of keys to values, with each key's best partner kept current, and merging of keys under a rule that you supply.
+A map from unordered pairs of keys to values, for distances, compatibility ratings or shared expenses. It keeps each key's lowest-valued partner and the lowest pair overall current, and merges two keys under a rule that you supply.
+
+Add it to a Stet project with `stet add PATH_TO_THIS_FOLDER local/pairmap`.
+
+```stet
+import local/pairmap { PairMap }
+
+fn main() {
+  var spent = PairMap<Text, Int>.new()
+  spent.set("Ann", "Bob", 30)
+  spent.set("Cy", "Ann", 12)
+  spent.set("Bob", "Cy", 5)
+  spent.set("Bob", "Di", 8)
+
+  if spent.best_partner("Cy") is some(best) { Console.print("{best.key} {best.value}") }  // Bob 5
+
+  // Ann takes over Bob's accounts.
+  between = spent.merge("Ann", "Bob", (_third, sides) => match sides {
+    :both(ann, bob) => ann + bob
+    :only_kept(amount) | :only_retired(amount) => amount
+  })
+
+  if between is some(amount) { Console.print("{amount} was between them") }  // 30 was between them
+  for partner in spent.partners("Ann") {
+    Console.print("{partner.key} {partner.value}")  // Di 8, and then Cy 17
+  }
+}
+```
+
+demo/main.stet is a longer program, which clusters cities by distance. Build it with `stet build demo/main.stet -o tmp/demo`.
+
+## Calls
+Keys and values can be of any types that have `<`: numbers, text, tuples, lists, or records that say `is Ordered`. Only values may be floats. To rank the highest first, store negated values.
+
+| Call | What it does | Time |
+|-|-|-|
+| `set(a, b, value)` | Stores a pair's value, and returns the one that it replaces, if any. | log |
+| `get(a, b)`, `has(a, b)` | Looks up a pair, in either order. | constant |
+| `remove(a, b)` | Removes a pair, and returns its value, if any. | log |
+| `remove_key(key)` | Removes all of a key's pairs, and returns how many there were. | log for each pair |
+| `merge(kept, retired, rule)` | Merges two keys, and returns the value between them, if any. | log for each of their pairs |
+| `best_partner(key)` | Returns the lowest `Partner { key, value }`, if any. A tie goes to the smaller key. | constant |
+| `lowest_pair()` | Returns the lowest `Pair { first, second, value }`, if any, with `first < second`. A tie goes to the smaller `first`, and then the smaller `second`. | constant |
+| `partners(key)`, `pairs()` | Lists those from the lowest up, with ties in the same order. | a sort |
+| `keys()` | Lists the keys, in key order. | a sort |
+| `size`, `is_empty()`, `key_count()`, `partner_count(key)`, `has_key(key)` | `size` counts each pair once. A key is there for as long as it has a pair. | constant |
+
+"Log" is logarithmic in the number of keys, even when a key loses its best partner. Times are amortized, and include hash lookups. With Int keys and F64 values, storing all two million pairs of 2,000 keys took about a second and under 300 MB, and merging them down to one key took about three seconds.
+
+### Merging
+The rule is called as `rule(third, sides)`, once for each other key that's a partner of either, in key order. `sides` is `:both(kept, retired)`, `:only_kept(value)` or `:only_retired(value)`. The rule returns the kept key's new value toward `third`, or `none` to leave them unpaired. It may also fail, and `merge` passes that failure on.
+
+The two keys needn't be paired with each other, or be in the map at all. So to rename a key, merge it into a new one.
+
+### Refusals
+`set` and `merge` fail with `Refusal.same_key` if their two keys are equal, and with `Refusal.unordered_value` if a value is or holds a NaN, which has no place in an order. Infinities are fine, and 0.0 ties with -0.0. A call that fails changes nothing.
+
+## What's proved
+- Both orders of a pair have the same value, and count once in `size`. `set` and `remove` change that pair and no other.
+- `best_partner` and `lowest_pair` return the true minimum, with ties settled by key order, and return none only if there's no pair to choose.
+- `remove_key` removes all of a key's pairs and no others.
+- A merge leaves no pair that mentions the retired key, returns the value between the two, gives the kept key the rule's answer toward each third key, and leaves the other pairs alone.
+- A `set` or a `merge` that fails changes nothing, and `set` fails only for the two reasons above.
+- `partners` lists exactly a key's partners, with their values, and `keys` has just the keys that are in a pair.
+
+The proofs are checked for Int keys with Int values and Text keys with F64 values, and for rules that have no side effects (proved.stet). They're about calls that return: the package's internal indexes and preconditions are checked at run time.
+
+The claims are worded in terms of `get` and `has`, so those two are themselves only tested, mostly against a plain list of pairs. So are `pairs`, `key_count`, the order of each list, how often and in what order the rule is called, and that a merge fails for no other reason. test/scale.stet checks and times maps of millions of pairs.

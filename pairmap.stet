@@ -1,4 +1,8 @@
-// A symmetric map from pairs of keys to values.
+// A map from unordered pairs of keys to values, such as distances, ratings or shared expenses.
+//
+// It keeps each key's lowest-valued partner and the lowest pair overall current, with ties settled
+// by key order, and merges two keys under a rule that the caller supplies. Finding either minimum
+// takes constant time, and changing a pair takes logarithmic time.
 
 pub module
 
