@@ -105,7 +105,10 @@ fn expect_agreement(map: PairMap<Int, Int>, model: Model) {
     if not partners.is_empty() { keys.push(key) }
     expect map.partners(key) == partners and map.best_partner(key) == partners.first()
     expect map.partner_count(key) == partners.size and map.has_key(key) == keys.has(key)
-    for other in 0..key_count { expect map.get(key, other) == model.get(key, other) }
+    for other in 0..key_count {
+      value = model.get(key, other)
+      expect map.get(key, other) == value and map.has(key, other) == (value is not none)
+    }
   }
 
   expect map.keys() == keys and map.key_count() == keys.size
