@@ -6,6 +6,7 @@ import random
 
 type Model { pairs: List<ModelPair> = [] }
 data ModelPair { low: Int, high: Int, value: Int }
+data Question { third: Int, sides: Sides<Int> }
 
 fn ModelPair.joins(self, a: Int, b: Int) -> Bool { @low == min(a, b) and @high == max(a, b) }
 fn ModelPair.mentions(self, key: Int) -> Bool { @low == key or @high == key }
@@ -41,23 +42,34 @@ fn Model.remove_key(edit self, key: Int) -> Int {
   count
 }
 
-fn Model.merge(edit self, kept: Int, retired: Int) -> Int? {
-  before = copy self
-  _ = @remove_key(kept)
-  _ = @remove_key(retired)
+// What a merge should ask its rule, in order.
+fn Model.questions(self, kept: Int, retired: Int) -> List<Question> {
+  var questions = List<Question>()
   for third in 0..key_count {
     if third == kept or third == retired { continue }
-    sides: Sides<Int> = match (before.get(kept, third), before.get(retired, third)) {
+    sides: Sides<Int> = match (@get(kept, third), @get(retired, third)) {
       (none, none) => continue
       (some(value), none) => :only_kept(value)
       (none, some(value)) => :only_retired(value)
       (some(kept_value), some(retired_value)) => :both(kept_value, retired_value)
     }
 
+    questions.push(Question { third, sides })
+  }
+
+  questions
+}
+
+fn Model.merge(edit self, kept: Int, retired: Int) -> Int? {
+  between = @get(kept, retired)
+  questions = @questions(kept, retired)
+  _ = @remove_key(kept)
+  _ = @remove_key(retired)
+  for Question { third, sides } in questions {
     if lopsided_rule(third, sides) is some(value) { _ = @set(kept, third, value) }
   }
 
-  before.get(kept, retired)
+  between
 }
 
 // Its answer depends on the third key and on which side is which, and it drops some pairs.
@@ -82,6 +94,9 @@ type Step =
   | remove(SmallKey, SmallKey)
   | remove_key(SmallKey)
   | merge(SmallKey, SmallKey)
+  | spoiled_merge(SmallKey, SmallKey, bad_third: SmallKey)
+
+data RuleFailed { third: Int }
 
 fn take_step(edit map: PairMap<Int, Int>, edit model: Model, step: Step) {
   match step {
@@ -89,9 +104,40 @@ fn take_step(edit map: PairMap<Int, Int>, edit model: Model, step: Step) {
     :set(a, b, value) => expect map.set(a, b, value) == model.set(a, b, value)
     :remove(a, b) => expect map.remove(a, b) == model.remove(a, b)
     :remove_key(key) => expect map.remove_key(key) == model.remove_key(key)
-    :merge(a, b) if a == b => expect map.merge(a, b, lopsided_rule) fails :same_key
-    :merge(a, b) => expect map.merge(a, b, lopsided_rule) == model.merge(a, b)
+    :merge(a, b) => take_merge(edit map, edit model, a, b, bad_third: none)
+    :spoiled_merge(a, b, bad_third) => take_merge(edit map, edit model, a, b, bad_third)
   }
+}
+
+// The rule fails if it's asked about `bad_third`. The model is then left as it was.
+fn take_merge(edit map: PairMap<Int, Int>, edit model: Model, a: Int, b: Int, bad_third: Int?) {
+  var asked = List<Question>()
+  questions = model.questions(a, b)
+  if a == b {
+    expect merge_noting(edit map, a, b, bad_third, edit asked) fails :same_key
+    expect asked.is_empty()
+  } else if questions.find_where(question => question.third == bad_third) is some(at) {
+    third = questions[at].third
+    expect merge_noting(edit map, a, b, bad_third, edit asked) fails RuleFailed { third }
+    expect asked == questions[..=at]
+  } else {
+    expect merge_noting(edit map, a, b, bad_third, edit asked) == model.merge(a, b)
+    expect asked == questions
+  }
+}
+
+fn merge_noting(
+  edit map: PairMap<Int, Int>,
+  kept: Int,
+  retired: Int,
+  bad_third: Int?,
+  edit asked: List<Question>,
+) -> Int? {
+  map.merge(kept, retired, (third, sides) => {
+    asked.push(Question { third, sides })
+    if third == bad_third { fail RuleFailed { third } }
+    lopsided_rule(third, sides)
+  })
 }
 
 fn expect_agreement(map: PairMap<Int, Int>, model: Model) {
