@@ -1,10 +1,11 @@
 // Compares the package with a plain list of pairs, which is searched from the start for each
-// answer.
+// answer. The list holds the codes of a World's keys and values.
 
 import pairmap { Pair, PairMap, Partner, Sides }
 import random
+import ./worlds { World, key_count, value_count }
 
-type Model { pairs: List<ModelPair> = [] }
+type Model { ranks: List<Int>, pairs: List<ModelPair> = [] }
 data ModelPair { low: Int, high: Int, value: Int }
 data Question { third: Int, sides: Sides<Int> }
 
@@ -14,14 +15,14 @@ fn ModelPair.mentions(self, key: Int) -> Bool { @low == key or @high == key }
 fn Model.get(self, a: Int, b: Int) -> Int? { @pairs.first_where(pair => pair.joins(a, b))?.value }
 
 fn Model.pairs_in_order(self) -> List<Pair<Int, Int>> {
-  sorted = @pairs.sorted_by(pair => (pair.value, pair.low, pair.high))
+  sorted = @pairs.sorted_by(pair => (@ranks[pair.value], pair.low, pair.high))
   sorted.map(pair => Pair { first: pair.low, second: pair.high, value: pair.value })
 }
 
 fn Model.partners(self, key: Int) -> List<Partner<Int, Int>> {
   pairs = @pairs.filter(pair => pair.mentions(key))
   partners = pairs.map(pair => Partner { key: pair.low + pair.high - key, value: pair.value })
-  partners.sorted_by(partner => (partner.value, partner.key))
+  partners.sorted_by(partner => (@ranks[partner.value], partner.key))
 }
 
 fn Model.remove(edit self, a: Int, b: Int) -> Int? {
@@ -80,102 +81,166 @@ fn lopsided_rule(third: Int, sides: Sides<Int>) -> Int? {
     :only_retired(value) => value - 1
   }
 
-  value = (mixed + third).floor_mod(8) - 3
-  if value == 4 { none } else { value }
+  value = (mixed + third).floor_mod(value_count + 1)
+  if value == value_count { none } else { value }
 }
 
-// There are few keys and values, so that steps often meet and tie.
-const key_count = 12
-type SmallKey = Int where 0 <= it < key_count
-type SmallValue = Int where -3 <= it <= 3
+type KeyCode = Int where 0 <= it < key_count
+type ValueCode = Int where 0 <= it < value_count
 
 type Step =
-  | set(SmallKey, SmallKey, SmallValue)
-  | remove(SmallKey, SmallKey)
-  | remove_key(SmallKey)
-  | merge(SmallKey, SmallKey)
-  | spoiled_merge(SmallKey, SmallKey, bad_third: SmallKey)
+  | set(KeyCode, KeyCode, ValueCode)
+  | set_nan(KeyCode, KeyCode)
+  | remove(KeyCode, KeyCode)
+  | remove_key(KeyCode)
+  | merge(KeyCode, KeyCode)
+  | spoiled_merge(KeyCode, KeyCode, Fault)
 
+// What the rule does wrong, if it's asked about this third key.
+data Fault { third: KeyCode, gives_nan: Bool }
 data RuleFailed { third: Int }
 
-fn take_step(edit map: PairMap<Int, Int>, edit model: Model, step: Step) {
+// A map and its model, which take the same steps.
+type Trial<K: Key + Ordered + Copy + Owned, V: Ordered + Copy + Owned> {
+  world: World<K, V>,
+  map: PairMap<K, V>,
+  model: Model,
+}
+
+fn Trial.take_step(edit self, step: Step) {
+  keys = copy @world.keys
   match step {
-    :set(a, b, value) if a == b => expect map.set(a, b, value) fails :same_key
-    :set(a, b, value) => expect map.set(a, b, value) == model.set(a, b, value)
-    :remove(a, b) => expect map.remove(a, b) == model.remove(a, b)
-    :remove_key(key) => expect map.remove_key(key) == model.remove_key(key)
-    :merge(a, b) => take_merge(edit map, edit model, a, b, bad_third: none)
-    :spoiled_merge(a, b, bad_third) => take_merge(edit map, edit model, a, b, bad_third)
+    :set(a, b, value) if a == b => {
+      expect @map.set(keys[a], keys[b], @world.values[value]) fails :same_key
+    }
+    :set(a, b, value) => {
+      previous = @map.set(keys[a], keys[b], @world.values[value])
+      expect @code_of(previous) == @model.set(a, b, value)
+    }
+    :set_nan(a, b) => if @world.nan is some(nan) {
+      if a == b {
+        expect @map.set(keys[a], keys[b], nan) fails :same_key
+      } else {
+        expect @map.set(keys[a], keys[b], nan) fails :unordered_value
+      }
+    }
+    :remove(a, b) => {
+      removed = @map.remove(keys[a], keys[b])
+      expect @code_of(removed) == @model.remove(a, b)
+    }
+    :remove_key(key) => expect @map.remove_key(keys[key]) == @model.remove_key(key)
+    :merge(a, b) => @take_merge(a, b, fault: none)
+    :spoiled_merge(a, b, fault) => @take_merge(a, b, fault)
   }
 }
 
-// The rule fails if it's asked about `bad_third`. The model is then left as it was.
-fn take_merge(edit map: PairMap<Int, Int>, edit model: Model, a: Int, b: Int, bad_third: Int?) {
+// If the merge should be refused, the model is left as it was.
+fn Trial.take_merge(edit self, a: Int, b: Int, fault: Fault?) {
   var asked = List<Question>()
-  questions = model.questions(a, b)
+  questions = @model.questions(a, b)
   if a == b {
-    expect merge_noting(edit map, a, b, bad_third, edit asked) fails :same_key
+    expect @merge_map(a, b, fault, edit asked) fails :same_key
     expect asked.is_empty()
-  } else if questions.find_where(question => question.third == bad_third) is some(at) {
-    third = questions[at].third
-    expect merge_noting(edit map, a, b, bad_third, edit asked) fails RuleFailed { third }
-    expect asked == questions[..=at]
+  } else if fault is some(Fault { third, gives_nan })
+      and questions.find_where(question => question.third == third) is some(at) {
+    if gives_nan and @world.nan is not none {
+      expect @merge_map(a, b, fault, edit asked) fails :unordered_value
+      expect asked == questions
+    } else {
+      expect @merge_map(a, b, fault, edit asked) fails RuleFailed { third }
+      expect asked == questions[..=at]
+    }
   } else {
-    expect merge_noting(edit map, a, b, bad_third, edit asked) == model.merge(a, b)
+    expect @merge_map(a, b, fault, edit asked) == @model.merge(a, b)
     expect asked == questions
   }
 }
 
-fn merge_noting(
-  edit map: PairMap<Int, Int>,
-  kept: Int,
-  retired: Int,
-  bad_third: Int?,
-  edit asked: List<Question>,
-) -> Int? {
-  map.merge(kept, retired, (third, sides) => {
+// Merges two of the map's keys, and notes what its rule is asked.
+fn Trial.merge_map(edit self, a: Int, b: Int, fault: Fault?, edit asked: List<Question>) -> Int? {
+  world = copy @world
+  between = @map.merge(world.keys[a], world.keys[b], (third_key, values) => {
+    third = world.key_code(third_key)
+    sides: Sides<Int> = match values {
+      :both(kept, retired) => :both(world.value_code(kept), world.value_code(retired))
+      :only_kept(value) => :only_kept(world.value_code(value))
+      :only_retired(value) => :only_retired(world.value_code(value))
+    }
+
     asked.push(Question { third, sides })
-    if third == bad_third { fail RuleFailed { third } }
-    lopsided_rule(third, sides)
+    if fault is some(due) and due.third == third {
+      if due.gives_nan and world.nan is not none { return world.nan }
+      fail RuleFailed { third }
+    }
+
+    world.values[try lopsided_rule(third, sides)]
   })
+
+  @code_of(between)
 }
 
-fn expect_agreement(map: PairMap<Int, Int>, model: Model) {
-  expect map.size == model.pairs.size and map.is_empty() == model.pairs.is_empty()
-  pairs = model.pairs_in_order()
-  expect map.pairs() == pairs and map.lowest_pair() == pairs.first()
+fn Trial.code_of(self, value: V?) -> Int? { @world.value_code(try value) }
 
-  var keys = List<Int>()
-  for key in 0..key_count {
-    partners = model.partners(key)
+fn Trial.coded_partner(self, partner: Partner<K, V>) -> Partner<Int, Int> {
+  Partner { key: @world.key_code(partner.key), value: @world.value_code(partner.value) }
+}
+
+fn Trial.coded_pair(self, pair: Pair<K, V>) -> Pair<Int, Int> {
+  Pair {
+    first: @world.key_code(pair.first),
+    second: @world.key_code(pair.second),
+    value: @world.value_code(pair.value),
+  }
+}
+
+fn Trial.expect_agreement(self) {
+  expect @map.size == @model.pairs.size and @map.is_empty() == @model.pairs.is_empty()
+  pairs = @model.pairs_in_order()
+  expect @map.pairs().map(pair => @coded_pair(pair)) == pairs
+  expect @map.lowest_pair().map(pair => @coded_pair(pair)) == pairs.first()
+
+  var keys = List<K>()
+  for code, key in @world.keys {
+    partners = @model.partners(code)
     if not partners.is_empty() { keys.push(key) }
-    expect map.partners(key) == partners and map.best_partner(key) == partners.first()
-    expect map.partner_count(key) == partners.size and map.has_key(key) == keys.has(key)
-    for other in 0..key_count {
-      value = model.get(key, other)
-      expect map.get(key, other) == value and map.has(key, other) == (value is not none)
+    expect @map.partners(key).map(partner => @coded_partner(partner)) == partners
+    expect @map.best_partner(key).map(partner => @coded_partner(partner)) == partners.first()
+    expect @map.partner_count(key) == partners.size and @map.has_key(key) == keys.has(key)
+    for other_code, other in @world.keys {
+      value = @model.get(code, other_code)
+      expect @code_of(@map.get(key, other)) == value and @map.has(key, other) == (value is not none)
     }
   }
 
-  expect map.keys() == keys and map.key_count() == keys.size
+  expect @map.keys() == keys and @map.key_count() == keys.size
 }
 
-fn expect_agreement_throughout(steps: [Step]) {
-  var map = PairMap<Int, Int>.new(), model = Model {}
+fn expect_agreement_throughout<K: Key + Ordered + Copy + Owned, V: Ordered + Copy + Owned>(
+  world: World<K, V>,
+  steps: [Step],
+) {
+  var trial = Trial { world, map: PairMap.new(), model: Model { ranks: world.ranks } }
   for step in steps {
-    take_step(edit map, edit model, step)
-    expect_agreement(map, model)
+    trial.take_step(step)
+    trial.expect_agreement()
   }
 }
-
-test "it agrees with a list of pairs" (steps: List<Step>) { expect_agreement_throughout(steps) }
 
 // Generated lists are short and remove as often as they add, so they seldom fill a row.
-test "it agrees with a list of pairs when most keys are paired" (steps: List<Step>, seed: u16) {
-  var rng = random.new(seed), filling = List<Step>()
-  for _ in 0..80 {
-    filling.push(:set(rng.below(key_count), rng.below(key_count), rng.below(7) - 3))
-  }
+fn filling(seed: u16) -> List<Step> {
+  var rng = random.new(seed)
+  List.filled_by(80, _ => :set(rng.below(key_count), rng.below(key_count), rng.below(value_count)))
+}
 
-  expect_agreement_throughout(filling + steps)
+test "it agrees with a list of pairs" (steps: List<Step>) {
+  expect_agreement_throughout(worlds.whole_numbers(), steps)
+}
+
+test "it agrees with a list of pairs when most keys are paired" (steps: List<Step>, seed: u16) {
+  expect_agreement_throughout(worlds.whole_numbers(), filling(seed) + steps)
+}
+
+test "it agrees on both zeros, infinities and NaNs" (steps: List<Step>, seed: u16) {
+  expect_agreement_throughout(worlds.names_and_floats(), steps)
+  expect_agreement_throughout(worlds.names_and_floats(), filling(seed) + steps)
 }

@@ -1,0 +1,49 @@
+// The keys and values that model.tests draws from. The model only knows each one by its position
+// here, its "code", so it never relies on how the real type compares.
+
+// There are few keys and values, so that steps often meet and tie.
+pub const key_count = 12
+pub const value_count = 7
+
+pub data World<K, V> {
+  keys: List<K>,  // In ascending order.
+  values: List<V>,
+  ranks: List<Int>,           // Each value's place in the order. Those that tie have the same rank.
+  nan: V?,                    // A value that has to be refused, if the type has one.
+  is_same: fn(V, V) -> Bool,  // Unlike `==`, it tells 0.0 from -0.0.
+}
+
+pub fn World.key_code<K: Equal, V>(self, key: K) -> Int {
+  @keys.find(key) else panic("the map made up a key")
+}
+
+pub fn World.value_code(self, value: V) -> Int {
+  @values.find_where(known => @is_same(known, value)) else panic("the map made up a value")
+}
+
+pub fn whole_numbers() -> World<Int, Int> {
+  World {
+    keys: List.filled_by(key_count, code => code),
+    values: [-3, -2, -1, 0, 1, 2, 3],
+    ranks: [0, 1, 2, 3, 4, 5, 6],
+    nan: none,
+    is_same: is_same_int,
+  }
+}
+
+pub fn names_and_floats() -> World<Text, F64> {
+  with_floats(["", " ", "10", "9", "A", "Z", "a", "a ", "aa", "b", "é", "𝄞"])
+}
+
+fn with_floats<K>(take keys: List<K>) -> World<K, F64> {
+  World {
+    keys,
+    values: [-F64.infinity(), -1.5, -0.0, 0.0, 5e-324, F64.max_value(), F64.infinity()],
+    ranks: [0, 1, 2, 2, 3, 4, 5],
+    nan: 0.0 / 0.0,
+    is_same: is_same_float,
+  }
+}
+
+fn is_same_int(a: Int, b: Int) -> Bool { a == b }
+fn is_same_float(a: F64, b: F64) -> Bool { a.bits() == b.bits() }
