@@ -240,7 +240,27 @@ test "it agrees with a list of pairs when most keys are paired" (steps: List<Ste
   expect_agreement_throughout(worlds.whole_numbers(), filling(seed) + steps)
 }
 
+fn expect_agreement_sparse_and_full<K: Key + Ordered + Copy + Owned, V: Ordered + Copy + Owned>(
+  world: World<K, V>,
+  steps: [Step],
+  seed: u16,
+) {
+  expect_agreement_throughout(world, steps)
+  expect_agreement_throughout(world, filling(seed) + steps)
+}
+
 test "it agrees on both zeros, infinities and NaNs" (steps: List<Step>, seed: u16) {
-  expect_agreement_throughout(worlds.names_and_floats(), steps)
-  expect_agreement_throughout(worlds.names_and_floats(), filling(seed) + steps)
+  expect_agreement_sparse_and_full(worlds.names_and_floats(), steps, seed)
+}
+
+test "it agrees when the keys are tuples" (steps: List<Step>, seed: u16) {
+  expect_agreement_sparse_and_full(worlds.tuples_and_floats(), steps, seed)
+}
+
+test "it agrees when the keys and values are lists" (steps: List<Step>, seed: u16) {
+  expect_agreement_sparse_and_full(worlds.lists_and_lists(), steps, seed)
+}
+
+test "it agrees when the keys and values are records" (steps: List<Step>, seed: u16) {
+  expect_agreement_sparse_and_full(worlds.records_and_records(), steps, seed)
 }

@@ -35,6 +35,54 @@ pub fn names_and_floats() -> World<Text, F64> {
   with_floats(["", " ", "10", "9", "A", "Z", "a", "a ", "aa", "b", "é", "𝄞"])
 }
 
+pub fn tuples_and_floats() -> World<(Int, Text), F64> {
+  with_floats([
+    (Int.min_value(), "z"),
+    (-1, ""),
+    (-1, "b"),
+    (0, ""),
+    (0, "a"),
+    (0, "aa"),
+    (0, "b"),
+    (1, "a"),
+    (2, ""),
+    (10, "a"),
+    (256, "a"),
+    (Int.max_value(), ""),
+  ])
+}
+
+// A list comes before any that it's the start of, and otherwise its size doesn't count.
+pub fn lists_and_lists() -> World<List<Int>, List<F64>> {
+  World {
+    keys: [[], [-1], [-1, 9], [0], [0, -1], [0, 0], [0, 0, 0], [0, 1], [1], [1, 0], [2], [256]],
+    values: [[], [-F64.infinity(), 9.0], [-0.0], [0.0], [0.0, 1.0], [-0.0, 2.0], [F64.infinity()]],
+    ranks: [0, 1, 2, 2, 3, 4, 5],
+    nan: [1.0, 0.0 / 0.0],
+    is_same: is_same_list,
+  }
+}
+
+// Records are ordered by their fields as they're declared, which here isn't alphabetically.
+pub data Seat { row: Int, letter: Text }
+pub data Route { hours: F64, changes: Int }
+Seat is Ordered
+Route is Ordered
+
+pub fn records_and_records() -> World<Seat, Route> {
+  routes = [(-1.0, 9), (0.0, 0), (-0.0, 1), (0.0, 1), (-0.0, 2), (1.0, 0), (F64.infinity(), 0)]
+  World {
+    keys: List.filled_by(key_count, code => Seat {
+      row: code / 3,
+      letter: ["A", "B", "a"][code % 3],
+    }),
+    values: routes.list().map(((hours, changes)) => Route { hours, changes }),
+    ranks: [0, 1, 2, 2, 3, 4, 5],
+    nan: Route { hours: 0.0 / 0.0, changes: 0 },
+    is_same: is_same_route,
+  }
+}
+
 fn with_floats<K>(take keys: List<K>) -> World<K, F64> {
   World {
     keys,
@@ -47,3 +95,8 @@ fn with_floats<K>(take keys: List<K>) -> World<K, F64> {
 
 fn is_same_int(a: Int, b: Int) -> Bool { a == b }
 fn is_same_float(a: F64, b: F64) -> Bool { a.bits() == b.bits() }
+fn is_same_list(a: List<F64>, b: List<F64>) -> Bool { a.map(x => x.bits()) == b.map(x => x.bits()) }
+
+fn is_same_route(a: Route, b: Route) -> Bool {
+  is_same_float(a.hours, b.hours) and a.changes == b.changes
+}
