@@ -146,6 +146,7 @@ pub fn PairMap.lowest_pair(self) -> Pair<K, V>? {
 // Stores the value between two different keys, and returns the one that it replaces, if any.
 pub fn PairMap.set(edit self, a: K, b: K, take value: V) -> ignorable V? fails Refusal {
   claim fails == (a == b or old value != old value)
+  claim (fails :same_key) == (a == b)
   claim if fails { identical(self, old self) }
   claim if succeeds {
     identical(result, (old self).get(a, b))
@@ -225,7 +226,15 @@ pub fn PairMap.merge<K: Key + Ordered + Copy + Owned, V: Ordered + Copy + Owned,
   retired: K,
   rule: fn(K, Sides<V>) -> V? fails E,
 ) -> ignorable V? fails Refusal | E {
-  claim if kept == retired { fails }
+  // It succeeds exactly when the keys differ and the rule has a usable answer for each third key.
+  spec can_merge = kept != retired and every third: K {
+    if (old self).sides_toward(third, kept, retired) is some(sides) {
+      rule(third, sides) returns answer and if answer is some(value) { value == value }
+    }
+  }
+
+  claim succeeds == can_merge
+  claim (fails :same_key) == (kept == retired)
   claim if fails { identical(self, old self) }
   claim if succeeds { identical(result, (old self).get(kept, retired)) }
   claim if succeeds {
@@ -338,5 +347,15 @@ fn is_ordered<V: Equal>(value: V) -> Bool { value == value }
 spec fn PairMap.differs_only_at(self, before: PairMap<K, V>, a: K, b: K) -> Bool {
   every x: K, y: K {
     (x == a and y == b) or (x == b and y == a) or identical(@get(x, y), before.get(x, y))
+  }
+}
+
+// For claims: what a merge has to tell its rule about a key, or none if that isn't a third key.
+spec fn PairMap.sides_toward(self, third: K, kept: K, retired: K) -> Sides<V>? {
+  if third == kept or third == retired { return none }
+  if @get(kept, third) is some(a) {
+    if @get(retired, third) is some(b) { :both(a, b) } else { :only_kept(a) }
+  } else {
+    :only_retired(try @get(retired, third))
   }
 }
