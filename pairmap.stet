@@ -45,7 +45,13 @@ pub fn PairMap.new() -> PairMap<K, V> {
   PairMap { rows: Rows.new(), size: 0 }
 }
 
-pub fn PairMap.is_empty(self) -> Bool { @size == 0 }
+pub fn PairMap.is_empty(self) -> Bool {
+  claim result == every a: K, b: K { not @has(a, b) }
+
+  // The first key, if there is one, has a partner.
+  prove if @rows.by_key.size > 0 { @has_key(@rows.by_key.key_at(0)) and @rows.cell_count() > 0 }
+  @size == 0
+}
 
 // Returns the value between two keys, which may be given in either order.
 pub fn PairMap.get(self, a: K, b: K) -> read V? {
@@ -54,7 +60,11 @@ pub fn PairMap.get(self, a: K, b: K) -> read V? {
   @rows.get(a, b)
 }
 
-pub fn PairMap.has(self, a: K, b: K) -> Bool { @get(a, b) is not none }
+pub fn PairMap.has(self, a: K, b: K) -> Bool {
+  claim result == (@get(a, b) is not none)
+
+  @get(a, b) is not none
+}
 
 // Whether any pair mentions the key.
 pub fn PairMap.has_key(self, key: K) -> Bool {
@@ -64,13 +74,18 @@ pub fn PairMap.has_key(self, key: K) -> Bool {
 }
 
 // The number of keys that some pair mentions.
-pub fn PairMap.key_count(self) -> Size { @rows.by_key.size }
+pub fn PairMap.key_count(self) -> Size {
+  claim result == @keys().size
+
+  @rows.by_key.size
+}
 
 pub fn PairMap.partner_count(self, key: K) -> Size { @rows.by_key.get(key)?.entries.size else 0 }
 
 // Lists the keys that some pair mentions, in key order.
 pub fn PairMap.keys(self) -> List<K> {
   claim every key: K { result.has(key) == @has_key(key) }
+  claim result.strictly_sorted((a, b) => a < b)
 
   var keys = @rows.by_key.keys()
   keys.sort()
@@ -87,6 +102,7 @@ pub fn PairMap.partners(self, key: K) -> List<Partner<K, V>> {
   }
 
   claim result.size == @partner_count(key)
+  claim result.strictly_sorted((a, b) => (a.value, a.key) < (b.value, b.key))
 
   row = @rows.by_key.get(key) else return []
   var partners = row.entries.map((partner, value) => Partner { key: partner, value })
@@ -194,7 +210,7 @@ pub fn PairMap.remove_key(edit self, key: K) -> ignorable Size {
     }
   }
 
-  claim @size == old @size - result
+  claim result == (old self).partner_count(key) and @size == old @size - result
 
   partners = @rows.remove_row(key)
   for at in 0..partners.size {
@@ -311,6 +327,8 @@ fn PairMap.third_keys(self, kept: K, retired: K) -> List<K> {
       == (third != kept and third != retired and (@has(kept, third) or @has(retired, third)))
   }
 
+  claim result.strictly_sorted((a, b) => a < b)
+
   var thirds = @partner_keys(kept).filter(third => third != retired)
   thirds.append(@partner_keys(retired).filter(third => third != kept and not @has(kept, third)))
   thirds.sort()
@@ -319,6 +337,7 @@ fn PairMap.third_keys(self, kept: K, retired: K) -> List<K> {
 
 fn PairMap.partner_keys(self, key: K) -> List<K> {
   claim every other: K { result.has(other) == @has(key, other) }
+  claim result.all_distinct(other => other)
 
   row = @rows.by_key.get(key) else return []
   row.entries.keys()

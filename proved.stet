@@ -35,7 +35,9 @@ fn call_each_method<K: Key + Ordered + Copy + Owned, V: Ordered + Copy + Owned>(
   value: V,
   rule_table: [Row<K, V>],
 ) {
-  _ = (map.has_key(a), map.keys(), map.partners(a), map.best_partner(a), map.lowest_pair())
+  _ = (map.is_empty(), map.get(a, b), map.has(a, b), map.has_key(a))
+  _ = (map.key_count(), map.keys(), map.partner_count(a), map.partners(a), map.pairs())
+  _ = (map.best_partner(a), map.lowest_pair())
   map.set(a, b, value)
   map.remove(a, b)
   map.remove_key(a)
