@@ -8,6 +8,8 @@ pub module
 
 import ./rows { Rows }
 
+part proofs/listing
+
 // A pair is filed in the row of each of its keys, so that either key can find and rank it. No
 // method lends a value for editing, since the two rows and their rankings have to change together.
 pub type PairMap<K: Key + Ordered + Copy + Owned, V: Ordered + Copy + Owned> {
@@ -112,14 +114,52 @@ pub fn PairMap.partners(self, key: K) -> List<Partner<K, V>> {
 
 // Lists each pair once, from the lowest value up, with ties in order of `first` and then `second`.
 pub fn PairMap.pairs(self) -> List<Pair<K, V>> {
+  claim every pair in result {
+    pair.first < pair.second and identical(@get(pair.first, pair.second), some(pair.value))
+  }
+
+  claim every a: K, b: K {
+    if a < b and @has(a, b) {
+      any pair in result { pair.first == a and pair.second == b }
+    }
+  }
+
+  claim result.strictly_sorted(
+    (a, b) => (a.value, a.first, a.second) < (b.value, b.first, b.second)
+  )
+
+  claim result.size == @size
+
+  var pairs = @unsorted_pairs()
+  prove every pair in pairs { pair.value == pair.value }
+  prove is_strict_weak_order(pairs, is_lower)
+  pairs.sort_with(is_lower)
+  prove pairs.sorted(is_lower)
+  prove every pair in pairs { pair.value == pair.value }
+  prove pairs.all_distinct(pair => (pair.first, pair.second))
+  pairs
+}
+
+fn PairMap.unsorted_pairs(self) -> List<Pair<K, V>> {
+  claim @lists_each_pair_once(result) and result.size == @size
+
   var pairs = List<Pair<K, V>>()
   for first, row in @rows.by_key {
+    invariant identical(pairs, upper(@cells(@rows.by_key.size - _rest.size())))
+
+    spec before = pairs
+    spec entries = row.entries.entry_list()
     for second, value in row.entries {
+      invariant identical(
+        pairs,
+        before + upper(row_cells(first, entries[..entries.size - _rest.size()])),
+      )
+
       if first < second { pairs.push(Pair { first, second, value }) }
     }
   }
 
-  pairs.sort_with(is_lower)
+  proof upper_cells_are_the_pairs(self)
   pairs
 }
 
