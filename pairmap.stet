@@ -90,7 +90,11 @@ pub fn PairMap.keys(self) -> List<K> {
   claim result.strictly_sorted((a, b) => a < b)
 
   var keys = @rows.by_key.keys()
+  proof keys_are_ordered<K>()
+  prove is_strict_weak_order(keys, (a, b) => a < b)
   keys.sort()
+  prove keys.all_distinct(key => key)
+  prove keys.sorted((a, b) => a < b)
   keys
 }
 
@@ -108,6 +112,8 @@ pub fn PairMap.partners(self, key: K) -> List<Partner<K, V>> {
 
   row = @rows.by_key.get(key) else return []
   var partners = row.entries.map((partner, value) => Partner { key: partner, value })
+  proof keys_are_ordered<K>()
+  prove every partner in partners { partner.value == partner.value }
   partners.sort_with((a, b) => a.value < b.value or (a.value == b.value and a.key < b.key))
   partners
 }
@@ -371,7 +377,10 @@ fn PairMap.third_keys(self, kept: K, retired: K) -> List<K> {
 
   var thirds = @partner_keys(kept).filter(third => third != retired)
   thirds.append(@partner_keys(retired).filter(third => third != kept and not @has(kept, third)))
+  proof keys_are_ordered<K>()
+  prove is_strict_weak_order(thirds, (a, b) => a < b)
   thirds.sort()
+  prove thirds.all_distinct(key => key)
   thirds
 }
 

@@ -23,6 +23,41 @@ pub fn with_names_and_floats(
   call_each_method(edit map, a, b, value, rule_table)
 }
 
+pub fn with_tuples(
+  edit map: PairMap<(Int, Text), Int>,
+  a: (Int, Text),
+  b: (Int, Text),
+  value: Int,
+  rule_table: [Row<(Int, Text), Int>],
+) {
+  call_each_method(edit map, a, b, value, rule_table)
+}
+
+pub fn with_lists(
+  edit map: PairMap<List<Int>, Int>,
+  a: List<Int>,
+  b: List<Int>,
+  value: Int,
+  rule_table: [Row<List<Int>, Int>],
+) {
+  call_each_method(edit map, a, b, value, rule_table)
+}
+
+pub data Seat { row: Int, letter: Text }
+pub data Route { hours: F64, changes: Int }
+Seat is Ordered
+Route is Ordered
+
+pub fn with_records(
+  edit map: PairMap<Seat, Route>,
+  a: Seat,
+  b: Seat,
+  value: Route,
+  rule_table: [Row<Seat, Route>],
+) {
+  call_each_method(edit map, a, b, value, rule_table)
+}
+
 // A table of these stands for whatever a user's rule might answer in one merge.
 pub data Row<K, V> { third: K, sides: Sides<V>, answer: Answer<V> }
 pub type Answer<V> = value(V) | unpaired | failure
