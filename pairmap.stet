@@ -224,18 +224,23 @@ pub fn PairMap.set(edit self, a: K, b: K, take value: V) -> ignorable V? fails R
 
 fn PairMap.store(edit self, a: K, b: K, take value: V) -> ignorable V? {
   require a != b and value == value
+  claim never panics except [one_more]
   claim identical(result, (old self).get(a, b)) and identical(@get(a, b), some(old value))
   claim @differs_only_at(old self, a, b)
   claim @size == old @size + if result is none { 1 } else { 0 }
 
   _ = @rows.set(b, a, value)
   previous = @rows.set(a, b, value)
-  if previous is none { @size += 1 }
+  if previous is none { @size = one_more(@size) }
   previous
 }
 
+// Only this guard can fail, and that would take 2^56 pairs, which no memory could hold.
+fn one_more(count: Size) -> Size { count + 1 }
+
 // Removes a pair and returns its value, or returns none if there was no such pair.
 pub fn PairMap.remove(edit self, a: K, b: K) -> ignorable V? {
+  claim never panics
   claim identical(result, (old self).get(a, b)) and @get(a, b) is none
   claim @differs_only_at(old self, a, b)
   claim @size == old @size - if result is none { 0 } else { 1 }
@@ -248,6 +253,7 @@ pub fn PairMap.remove(edit self, a: K, b: K) -> ignorable V? {
 
 // Removes every pair that mentions the key, and returns how many there were.
 pub fn PairMap.remove_key(edit self, key: K) -> ignorable Size {
+  claim never panics
   claim every a: K, b: K {
     if a == key or b == key {
       @get(a, b) is none
@@ -332,12 +338,15 @@ pub fn PairMap.merge<K: Key + Ordered + Copy + Owned, V: Ordered + Copy + Owned,
 
   // Every answer is in hand before the first edit, since an edit isn't undone by a failure.
   thirds = @third_keys(kept, retired)
-  answers = thirds.map(third => {
-    rule(third, @sides(kept, retired, third) else panic("it's a partner of one of them"))
-  })
+  answers = thirds.map(third => rule(third, try @sides(kept, retired, third)))
 
   if answers.any(answer => answer is some(value) and not is_ordered(value)) {
     fail :unordered_value
+  }
+
+  prove every third in thirds { third != kept }
+  prove every answer in answers {
+    if answer is some(value) { value == value }
   }
 
   between = @remove(kept, retired)

@@ -3,44 +3,24 @@
 
 import ./pairmap { PairMap, Sides }
 
-pub fn with_whole_numbers(
-  edit map: PairMap<Int, Int>,
-  a: Int,
-  b: Int,
-  value: Int,
-  rule_table: [Row<Int, Int>],
-) {
-  call_each_method(edit map, a, b, value, rule_table)
+pub fn with_whole_numbers(edit map: PairMap<Int, Int>, call: Call<Int, Int>) {
+  make(edit map, call)
 }
 
-pub fn with_names_and_floats(
-  edit map: PairMap<Text, F64>,
-  a: Text,
-  b: Text,
-  value: F64,
-  rule_table: [Row<Text, F64>],
-) {
-  call_each_method(edit map, a, b, value, rule_table)
+pub fn with_names_and_floats(edit map: PairMap<Text, F64>, call: Call<Text, F64>) {
+  make(edit map, call)
 }
 
-pub fn with_tuples(
-  edit map: PairMap<(Int, Text), Int>,
-  a: (Int, Text),
-  b: (Int, Text),
-  value: Int,
-  rule_table: [Row<(Int, Text), Int>],
-) {
-  call_each_method(edit map, a, b, value, rule_table)
+pub fn with_tuples(edit map: PairMap<(Int, Text), Int>, call: Call<(Int, Text), Int>) {
+  make(edit map, call)
 }
 
-pub fn with_lists(
-  edit map: PairMap<List<Int>, Int>,
-  a: List<Int>,
-  b: List<Int>,
-  value: Int,
-  rule_table: [Row<List<Int>, Int>],
-) {
-  call_each_method(edit map, a, b, value, rule_table)
+pub fn with_lists(edit map: PairMap<List<Int>, Int>, call: Call<List<Int>, Int>) {
+  make(edit map, call)
+}
+
+pub fn with_records(edit map: PairMap<Seat, Route>, call: Call<Seat, Route>) {
+  make(edit map, call)
 }
 
 pub data Seat { row: Int, letter: Text }
@@ -48,36 +28,42 @@ pub data Route { hours: F64, changes: Int }
 Seat is Ordered
 Route is Ordered
 
-pub fn with_records(
-  edit map: PairMap<Seat, Route>,
-  a: Seat,
-  b: Seat,
-  value: Route,
-  rule_table: [Row<Seat, Route>],
-) {
-  call_each_method(edit map, a, b, value, rule_table)
-}
+// Anything that a user can do with a map. A new method needs a case here.
+pub type Call<K, V> =
+  | new
+  | read_all(K, K)
+  | set(K, K, V)
+  | remove(K, K)
+  | remove_key(K)
+  | merge(K, K, rule_table: List<Row<K, V>>)
 
 // A table of these stands for whatever a user's rule might answer in one merge.
 pub data Row<K, V> { third: K, sides: Sides<V>, answer: Answer<V> }
 pub type Answer<V> = value(V) | unpaired | failure
 pub data RuleFailed {}
 
-fn call_each_method<K: Key + Ordered + Copy + Owned, V: Ordered + Copy + Owned>(
+// It makes just one edit, so that its claims cover each method on every map.
+fn make<K: Key + Ordered + Copy + Owned, V: Ordered + Copy + Owned>(
   edit map: PairMap<K, V>,
-  a: K,
-  b: K,
-  value: V,
-  rule_table: [Row<K, V>],
+  call: Call<K, V>,
 ) {
-  _ = (map.is_empty(), map.get(a, b), map.has(a, b), map.has_key(a))
-  _ = (map.key_count(), map.keys(), map.partner_count(a), map.partners(a), map.pairs())
-  _ = (map.best_partner(a), map.lowest_pair())
-  map.set(a, b, value)
-  map.remove(a, b)
-  map.remove_key(a)
-  map.merge(a, b, (third, sides) => look_up(rule_table, third, sides))
-  map = PairMap.new()
+  claim never panics except [pairmap.one_more]
+  claim terminates
+
+  match call {
+    :new => map = PairMap.new()
+    :read_all(a, b) => {
+      _ = (map.is_empty(), map.get(a, b), map.has(a, b), map.has_key(a))
+      _ = (map.key_count(), map.keys(), map.partner_count(a), map.partners(a), map.pairs())
+      _ = (map.best_partner(a), map.lowest_pair())
+    }
+    :set(a, b, value) => _ = map.set(a, b, value)
+    :remove(a, b) => _ = map.remove(a, b)
+    :remove_key(key) => _ = map.remove_key(key)
+    :merge(a, b, rule_table) => {
+      _ = map.merge(a, b, (third, sides) => look_up(rule_table, third, sides))
+    }
+  }
 }
 
 fn look_up<K: Equal, V: Equal + Copy>(rule_table: [Row<K, V>], third: K, sides: Sides<V>) -> V? {

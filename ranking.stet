@@ -10,8 +10,7 @@ part proofs/tournament
 pub type Ranking<K: Key + Ordered + Copy + Owned, V: Ordered + Copy + Owned> {
   pub readonly entries: Map<K, V>,
   winners: List<Int>,
-}
-  claim @winners.size == @entries.size
+} where winners.size == entries.size
   claim every _, value in @entries { value == value }  // None is a NaN.
   claim all_decided(@winners, @entries)
 
@@ -22,6 +21,7 @@ pub fn Ranking.new() -> Ranking<K, V> {
 }
 
 pub fn Ranking.least_key(self) -> read K? {
+  claim never panics
   claim (result is none) == (@entries.size == 0)
   claim if result is some(least) {
     @entries.get(least) is some(lowest)
@@ -32,6 +32,7 @@ pub fn Ranking.least_key(self) -> read K? {
 }
 
 pub fn Ranking.least_value(self) -> read V? {
+  claim never panics
   claim if @least_key() is some(least) {
     identical(result, @entries.get(least))
   } else {
@@ -46,6 +47,7 @@ pub fn Ranking.is_least(self, key: K) -> Bool { @least_key() is some(least) and 
 // Returns the value that was replaced, if there was one.
 pub fn Ranking.set(edit self, key: K, take value: V) -> V? {
   require value == value
+  claim never panics
   claim identical(result, (old @entries).get(key))
   claim identical(@entries.get(key), some(old value))
   claim every other: K {
@@ -68,6 +70,7 @@ pub fn Ranking.set(edit self, key: K, take value: V) -> V? {
 }
 
 pub fn Ranking.remove(edit self, key: K) -> V? {
+  claim never panics
   claim identical(result, (old @entries).get(key))
   claim not @entries.has(key)
   claim every other: K {
@@ -101,31 +104,25 @@ fn replay<K: Key + Ordered, V: Ordered>(
   changed: Int,
 ) {
   require 0 <= start < winners.size <= entries.size
-  spec was_ready = all_ordered(entries) and awaits_replay(old winners, entries, start, changed)
-  claim winners.size == old winners.size
-  claim if was_ready { all_decided(winners, entries) }
+  proved require all_ordered(entries) and awaits_replay(winners, entries, start, changed)
+  claim never panics
+  claim winners.size == old winners.size and all_decided(winners, entries)
 
   var at = start
   loop {
     // Only the matches from `at` up to the root are still in doubt.
-    invariant if was_ready { awaits_replay(winners, entries, at, changed) }
+    invariant awaits_replay(winners, entries, at, changed)
     decreases at
 
     winner = play(winners, entries, at)
 
     // If the same entry goes on to the next round, the rest of the results stand.
     if winner == winners[at] and winner != changed {
-      prove if was_ready { all_decided(winners, entries) } by {
-        rest_stands(winners, entries, at, changed)
-      }
-
+      proof rest_stands(winners, entries, at, changed)
       return
     }
 
-    proof {
-      if was_ready { next_round(winners, entries, at, changed, winner) }
-    }
-
+    proof next_round(winners, entries, at, changed, winner)
     winners[at] = winner
     if at == 0 { return }
     at = parent(at)
@@ -135,10 +132,13 @@ fn replay<K: Key + Ordered, V: Ordered>(
 // Returns the winner among the entry at `at` and the winners of its children.
 fn play<K: Key + Ordered, V: Ordered>(winners: [Int], entries: Map<K, V>, at: Int) -> Int {
   require 0 <= at < winners.size <= entries.size
-  spec is_ready = all_ordered(entries)
-    and every below in at + 1..winners.size { wins(entries, winners.size, below, winners[below]) }
+  proved require all_ordered(entries)
+  proved require every below in at + 1..winners.size {
+    wins(entries, winners.size, below, winners[below])
+  }
 
-  claim if is_ready { wins(entries, winners.size, at, result) }
+  claim never panics
+  claim wins(entries, winners.size, at, result)
 
   proof subtree_parts(at)
   var winner = at
@@ -152,7 +152,7 @@ fn beats<K: Key + Ordered, V: Ordered>(entries: Map<K, V>, a: Int, b: Int) -> Bo
     or (entries.value_at(a) == entries.value_at(b) and entries.key_at(a) < entries.key_at(b))
 }
 
-fn parent(position: Int) -> Int { (position - 1) / 2 }
+fn parent(position: Size) -> Int { (position - 1) / 2 }
 
 // The order of entries, for claims: by value, and then by key.
 pub spec fn ranks_before<K: Exact + Ordered, V: Exact + Ordered>(

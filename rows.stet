@@ -29,6 +29,7 @@ pub fn Rows.get(self, row: K, column: K) -> read V? {
 // Returns the value that was replaced, if there was one.
 pub fn Rows.set(edit self, row: K, column: K, take value: V) -> V? {
   require value == value
+  claim never panics
   claim identical(result, (old self).get(row, column))
   claim every r: K, c: K {
     identical(
@@ -47,6 +48,7 @@ pub fn Rows.set(edit self, row: K, column: K, take value: V) -> V? {
 }
 
 pub fn Rows.remove(edit self, row: K, column: K) -> V? {
+  claim never panics
   claim identical(result, (old self).get(row, column))
   claim every r: K, c: K {
     if r == row and c == column {
@@ -68,6 +70,7 @@ pub fn Rows.remove(edit self, row: K, column: K) -> V? {
 
 // Removes a whole row, and returns its values by column.
 pub fn Rows.remove_row(edit self, row: K) -> Map<K, V> {
+  claim never panics
   claim every c: K { identical(result.get(c), (old self).get(row, c)) }
   claim every r: K, c: K {
     if r == row { @get(r, c) is none } else { identical(@get(r, c), (old self).get(r, c)) }
