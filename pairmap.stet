@@ -6,9 +6,10 @@
 
 pub module
 
+import ./ranking { ranks_before }
 import ./rows { Rows }
 
-part proofs/listing
+part proofs/listing, proofs/order
 
 // A pair is filed in the row of each of its keys, so that either key can find and rank it. No
 // method lends a value for editing, since the two rows and their rankings have to change together.
@@ -108,13 +109,13 @@ pub fn PairMap.partners(self, key: K) -> List<Partner<K, V>> {
   }
 
   claim result.size == @partner_count(key)
-  claim result.strictly_sorted((a, b) => (a.value, a.key) < (b.value, b.key))
+  claim result.strictly_sorted(partner_precedes)
 
   row = @rows.by_key.get(key) else return []
   var partners = row.entries.map((partner, value) => Partner { key: partner, value })
-  proof keys_are_ordered<K>()
-  prove every partner in partners { partner.value == partner.value }
-  partners.sort_with((a, b) => a.value < b.value or (a.value == b.value and a.key < b.key))
+  proof partners_can_be_sorted(partners)
+  partners.sort_with(is_better)
+  proof partners_are_in_order(partners)
   partners
 }
 
@@ -130,19 +131,14 @@ pub fn PairMap.pairs(self) -> List<Pair<K, V>> {
     }
   }
 
-  claim result.strictly_sorted(
-    (a, b) => (a.value, a.first, a.second) < (b.value, b.first, b.second)
-  )
-
   claim result.size == @size
+  claim result.strictly_sorted(pair_precedes)
 
   var pairs = @unsorted_pairs()
   prove every pair in pairs { pair.value == pair.value }
   prove is_strict_weak_order(pairs, is_lower)
   pairs.sort_with(is_lower)
-  prove pairs.sorted(is_lower)
-  prove every pair in pairs { pair.value == pair.value }
-  prove pairs.all_distinct(pair => (pair.first, pair.second))
+  proof pairs_are_in_order(pairs)
   pairs
 }
 
@@ -202,6 +198,17 @@ pub fn PairMap.lowest_pair(self) -> Pair<K, V>? {
   // This is the smallest key in any of the lowest pairs, so its best partner is a larger one.
   first = try @rows.minimums.least_key()
   partner = try @best_partner(first)
+  prove identical(@rows.minimums.entries.get(first), some(partner.value))
+  prove every a: K, b: K {
+    if @get(a, b) is some(value) {
+      partner.value < value or (partner.value == value and first <= a)
+    }
+  } by {
+    lowest_row_is_first(self, first, partner.value, a, b)
+  }
+
+  prove identical(@get(partner.key, first), some(partner.value))
+  prove not (partner.value < partner.value)
   Pair { first, second: partner.key, value: partner.value }
 }
 
@@ -410,6 +417,10 @@ fn PairMap.sides(self, kept: K, retired: K, third: K) -> Sides<V>? {
   }
 }
 
+fn is_better<K: Ordered, V: Ordered>(a: Partner<K, V>, b: Partner<K, V>) -> Bool {
+  a.value < b.value or (a.value == b.value and a.key < b.key)
+}
+
 fn is_lower<K: Ordered, V: Ordered>(a: Pair<K, V>, b: Pair<K, V>) -> Bool {
   if a.value != b.value { return a.value < b.value }
   if a.first != b.first { return a.first < b.first }
@@ -419,6 +430,16 @@ fn is_lower<K: Ordered, V: Ordered>(a: Pair<K, V>, b: Pair<K, V>) -> Bool {
 // A NaN is neither below nor above any number, so a row that held one would have no true minimum.
 // It's the only value that differs from itself, along with the lists and records that hold one.
 fn is_ordered<V: Equal>(value: V) -> Bool { value == value }
+
+// For claims: the order in which partners are listed.
+spec fn partner_precedes<K: Ordered, V: Ordered>(a: Partner<K, V>, b: Partner<K, V>) -> Bool {
+  (a.value, a.key) < (b.value, b.key)
+}
+
+// For claims: the order in which pairs are listed.
+spec fn pair_precedes<K: Ordered, V: Ordered>(a: Pair<K, V>, b: Pair<K, V>) -> Bool {
+  (a.value, a.first, a.second) < (b.value, b.first, b.second)
+}
 
 // For claims: every pair but that of a and b is the same in both maps.
 spec fn PairMap.differs_only_at(self, before: PairMap<K, V>, a: K, b: K) -> Bool {

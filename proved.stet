@@ -15,7 +15,7 @@ pub fn with_tuples(edit map: PairMap<(Int, Text), Int>, call: Call<(Int, Text), 
   make(edit map, call)
 }
 
-pub fn with_lists(edit map: PairMap<List<Int>, Int>, call: Call<List<Int>, Int>) {
+pub fn with_lists(edit map: PairMap<List<Int>, List<F64>>, call: Call<List<Int>, List<F64>>) {
   make(edit map, call)
 }
 

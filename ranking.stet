@@ -11,7 +11,7 @@ pub type Ranking<K: Key + Ordered + Copy + Owned, V: Ordered + Copy + Owned> {
   pub readonly entries: Map<K, V>,
   winners: List<Int>,
 } where winners.size == entries.size
-  claim every _, value in @entries { value == value }  // None is a NaN.
+  claim every _, value in @entries { is_number(value) }  // None is a NaN.
   claim all_decided(@winners, @entries)
 
 pub fn Ranking.new() -> Ranking<K, V> {
@@ -148,6 +148,9 @@ fn play<K: Key + Ordered, V: Ordered>(winners: [Int], entries: Map<K, V>, at: In
 }
 
 fn beats<K: Key + Ordered, V: Ordered>(entries: Map<K, V>, a: Int, b: Int) -> Bool {
+  claim result
+    == ranks_before(entries.value_at(a), entries.key_at(a), entries.value_at(b), entries.key_at(b))
+
   entries.value_at(a) < entries.value_at(b)
     or (entries.value_at(a) == entries.value_at(b) and entries.key_at(a) < entries.key_at(b))
 }
@@ -161,5 +164,6 @@ pub spec fn ranks_before<K: Exact + Ordered, V: Exact + Ordered>(
   other_value: V,
   other_key: K,
 ) -> Bool {
+  opaque
   value < other_value or (value == other_value and key < other_key)
 }

@@ -9,7 +9,7 @@ pub type Rows<K: Key + Ordered + Copy + Owned, V: Ordered + Copy + Owned> {
   pub readonly minimums: Ranking<K, V>,  // The least value in each row.
 }
   claim every row, ranking in @by_key {
-    ranking.least_value() is some(least) and @minimums.entries.get(row) == least
+    ranking.least_value() is some(least) and identical(@minimums.entries.get(row), some(least))
   }
 
   claim every row, _ in @minimums.entries { @by_key.has(row) }

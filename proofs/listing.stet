@@ -110,14 +110,3 @@ spec fn PairMap.lists_each_pair_once(self, pairs: [Pair<K, V>]) -> Bool {
       }
     }
 }
-
-// A sort needs these facts, which the prover doesn't think of by itself when the keys are lists.
-proof fn keys_are_ordered<K: Key + Ordered>() {
-  claim every a: K, b: K {
-    if a < b { not (b < a) and a != b } else { a == b or b < a }
-  }
-
-  claim every a: K, b: K, c: K {
-    if a < b and b < c { a < c }
-  }
-}

@@ -12,7 +12,13 @@ spec fn is_under(at: Int, top: Int) -> Bool {
 }
 
 spec fn all_ordered<K: Key, V: Equal>(entries: Map<K, V>) -> Bool {
-  every at in 0..entries.size { entries.value_at(at) == entries.value_at(at) }
+  every at in 0..entries.size { is_number(entries.value_at(at)) }
+}
+
+// Whether a value is free of NaNs.
+spec fn is_number<V: Exact + Equal>(value: V) -> Bool {
+  opaque
+  value == value
 }
 
 // Whether the entry at `a` ranks no later than the one at `b`.
@@ -74,6 +80,28 @@ spec fn awaits_replay<K: Key + Ordered, V: Ordered>(
         if is_under(at, round) and is_under(round, top) { winners[round] == changed }
       }
     }
+  }
+}
+
+proof fn one_ranks_first<K: Exact + Ordered, V: Exact + Ordered>(a: V, a_key: K, b: V, b_key: K) {
+  about ranks_before(a, a_key, b, b_key)
+  claim not (ranks_before(a, a_key, b, b_key) and ranks_before(b, b_key, a, a_key))
+  claim if is_number(a) and is_number(b) and a_key != b_key {
+    ranks_before(a, a_key, b, b_key) or ranks_before(b, b_key, a, a_key)
+  }
+}
+
+proof fn ranks_are_transitive<K: Exact + Ordered, V: Exact + Ordered>(
+  a: V,
+  a_key: K,
+  b: V,
+  b_key: K,
+  c: V,
+  c_key: K,
+) {
+  about ranks_before(a, a_key, b, b_key), ranks_before(a, a_key, c, c_key)
+  claim if is_number(a) and is_number(b) and is_number(c) and ranks_before(a, a_key, c, c_key) {
+    ranks_before(a, a_key, b, b_key) or ranks_before(b, b_key, c, c_key)
   }
 }
 

@@ -1,4 +1,4 @@
-import pairmap { Pair, PairMap, Partner }
+import pairmap { Pair, PairMap, Partner, Refusal }
 
 test "both orders of a pair reach one entry" {
   var miles = PairMap<Text, Int>.new()
@@ -43,6 +43,11 @@ test "a NaN is refused, even inside a value" {
 
   var lists = PairMap<Int, List<F64>>.new()
   expect lists.set(1, 2, [1.0, 0.0 / 0.0]) fails :unordered_value
+}
+
+test "a refusal says why" {
+  expect "{Refusal.same_key}" == "a key can't be paired or merged with itself"
+  expect "{Refusal.unordered_value}" == "a value can't be or hold a NaN"
 }
 
 test "the best partner follows each change" {

@@ -1,0 +1,50 @@
+#!/bin/sh
+# Adds the package to a new program, and releases and runs that.
+#
+# The program has a claim of its own, so its release proves the claims on the package's types again,
+# for keys and values that proved.stet doesn't have. If that failed, the user couldn't ship.
+set -eu
+
+package=$PWD
+program=$(mktemp -d)
+trap 'rm -rf "$program"' EXIT
+cd "$program"
+
+stet new . tool empty
+stet add "$package" local/pairmap
+cat > src/main.stet <<'END'
+import local/pairmap { PairMap }
+
+data Stop { line: u8, name: Text }
+Stop is Ordered
+
+fn next_line(stop: Stop) -> Int {
+  claim result > stop.line
+
+  Int(stop.line) + 1
+}
+
+fn main() {
+  pier = Stop { line: 1, name: "Pier" }
+  mill = Stop { line: 2, name: "Mill" }
+  zoo = Stop { line: 2, name: "Zoo" }
+  var minutes = PairMap<Stop, List<F64>>.new()
+  minutes.set(pier, mill, [3.0])
+  minutes.set(mill, zoo, [4.0, 1.5])
+  minutes.merge(pier, mill, (third, sides) => {
+    Console.print("asked about {third.name}")
+    if sides is :only_retired(times) { times } else { panic("only Mill knows Zoo") }
+  })
+
+  for pair in minutes.pairs() { Console.print("{pair.first.name} {pair.second.name} {pair.value}") }
+  Console.print("the next line is {next_line(zoo)}")
+}
+END
+
+stet release
+out/main > printed
+diff - printed <<'END'
+asked about Zoo
+Pier Zoo [4, 1.5]
+the next line is 3
+END
