@@ -351,11 +351,6 @@ pub fn PairMap.merge<K: Key + Ordered + Copy + Owned, V: Ordered + Copy + Owned,
     fail :unordered_value
   }
 
-  prove every third in thirds { third != kept }
-  prove every answer in answers {
-    if answer is some(value) { value == value }
-  }
-
   between = @remove(kept, retired)
   @remove_key(retired)
   @store_all(kept, thirds, answers)

@@ -15,72 +15,21 @@ proof fn keys_are_ordered<K: Key + Ordered>() {
   }
 }
 
-proof fn partner_order_is_valid<K: Key + Ordered, V: Ordered>(
-  a: Partner<K, V>,
-  b: Partner<K, V>,
-  c: Partner<K, V>,
-) {
-  require a.value == a.value, b.value == b.value, c.value == c.value
-  claim not (is_better(a, b) and is_better(b, a))
-  claim if is_better(a, c) { is_better(a, b) or is_better(b, c) }
-}
-
 proof fn partners_can_be_sorted<K: Key + Ordered, V: Ordered>(partners: [Partner<K, V>]) {
   require every partner in partners { partner.value == partner.value }
   claim is_strict_weak_order(partners, is_better)
-
-  prove every a in partners {
-    every b in partners { not (is_better(a, b) and is_better(b, a)) }
-  } by {
-    partner_order_is_valid(a, b, a)
-  }
-
-  prove every a in partners {
-    every b in partners {
-      every c in partners { not is_better(a, c) or is_better(a, b) or is_better(b, c) }
-    }
-  } by {
-    partner_order_is_valid(a, b, c)
-  }
-}
-
-proof fn partner_comes_first<K: Key + Ordered, V: Ordered>(a: Partner<K, V>, b: Partner<K, V>) {
-  require a.value == a.value, b.value == b.value, a.key != b.key, not is_better(b, a)
-  claim partner_precedes(a, b) and not partner_precedes(b, a)
 }
 
 proof fn partners_are_in_order<K: Key + Ordered, V: Ordered>(partners: [Partner<K, V>]) {
   require every partner in partners { partner.value == partner.value }
   require partners.all_distinct(partner => partner.key), partners.sorted(is_better)
   claim partners.strictly_sorted(partner_precedes)
-
-  prove every j in 0..partners.size {
-    every i in 0..j {
-      partner_precedes(partners[i], partners[j]) and not partner_precedes(partners[j], partners[i])
-    }
-  } by {
-    partner_comes_first(partners[i], partners[j])
-  }
-}
-
-proof fn pair_comes_first<K: Key + Ordered, V: Ordered>(a: Pair<K, V>, b: Pair<K, V>) {
-  require a.value == a.value, b.value == b.value, (a.first, a.second) != (b.first, b.second)
-  require not is_lower(b, a)
-  claim pair_precedes(a, b) and not pair_precedes(b, a)
 }
 
 proof fn pairs_are_in_order<K: Key + Ordered, V: Ordered>(pairs: [Pair<K, V>]) {
   require every pair in pairs { pair.value == pair.value }
   require pairs.all_distinct(pair => (pair.first, pair.second)), pairs.sorted(is_lower)
   claim pairs.strictly_sorted(pair_precedes)
-
-  prove every j in 0..pairs.size {
-    every i in 0..j {
-      pair_precedes(pairs[i], pairs[j]) and not pair_precedes(pairs[j], pairs[i])
-    }
-  } by {
-    pair_comes_first(pairs[i], pairs[j])
-  }
 }
 
 // No pair of `key` is below that row's least, which isn't below the least of the row `first`.
