@@ -14,3 +14,10 @@
 5. A merge leaves no pair that mentions the retired key, and hands back the value between the two.
 6. After a merge, the kept key's value toward each third key is what my rule gave for the two old values, and pairs between other keys are as they were.
 7. A call that fails changes nothing.
+8. Storing a pair or merging two keys is refused only if the keys are equal, a value is or holds a NaN, or my rule fails.
+9. The lists of keys, partners and pairs have each one once, in order, and the counts agree with them.
+10. No call panics or runs forever, unless my own rule does.
+
+## Other rules
+- Equal keys are refused first, before the value is looked at or the rule is called.
+- A merge stops at its rule's first failure, but only looks for NaNs once it has every answer. So if a rule does both, the caller gets the rule's failure.

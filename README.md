@@ -57,13 +57,27 @@ The two keys needn't be paired with each other, or be in the map at all. So to r
 `set` and `merge` fail with `Refusal.same_key` if their two keys are equal, and with `Refusal.unordered_value` if a value is or holds a NaN, which has no place in an order. Infinities are fine, and 0.0 ties with -0.0. A call that fails changes nothing.
 
 ## What's proved
-- Both orders of a pair have the same value, and count once in `size`. `set` and `remove` change that pair and no other.
+- Both orders of a pair have the same value. `set` and `remove` change that pair and no other.
 - `best_partner` and `lowest_pair` return the true minimum, with ties settled by key order, and return none only if there's no pair to choose.
-- `remove_key` removes all of a key's pairs and no others.
+- `remove_key` removes all of a key's pairs and no others, and returns how many there were.
 - A merge leaves no pair that mentions the retired key, returns the value between the two, gives the kept key the rule's answer toward each third key, and leaves the other pairs alone.
-- A `set` or a `merge` that fails changes nothing, and `set` fails only for the two reasons above.
-- `partners` lists exactly a key's partners, with their values, and `keys` has just the keys that are in a pair.
+- `set` succeeds exactly when its keys differ and its value has no NaN. `merge` succeeds exactly when its keys differ and the rule neither fails nor gives a NaN for any third key. Both fail with `same_key` exactly when the keys are equal, and a call that fails changes nothing.
+- `keys`, `partners` and `pairs` list everything that they should, once each and in the order given above, and nothing else. `key_count`, `partner_count` and `size` are the lengths of those lists, and `is_empty`, `has_key` and `has` agree with `get`.
+- Every call ends, and none panics, short of storing more than 2^56 pairs.
 
-The proofs are checked for Int keys with Int values and Text keys with F64 values, and for rules that have no side effects (proved.stet). They're about calls that return: the package's internal indexes and preconditions are checked at run time.
+### Where the proofs stop
+- **Types.** They're checked for these keys and values (proved.stet): Int and Int, Text and F64, `(Int, Text)` and Int, `List<Int>` and `List<F64>`, and a record of an Int and a Text with one of an F64 and an Int. Other types run the same code.
+- **Rules.** They're for rules that have no side effects, and that return or fail. A panic in your own rule is still a panic.
+- **`get`.** It has no claim of its own, since the others are worded in it. They say what it returns for a new map and after each change.
+- **Time and memory.** Nothing is proved about either, and a call can run out of memory.
 
-The claims are worded in terms of `get` and `has`, so those two are themselves only tested, mostly against a plain list of pairs. So are `pairs`, `key_count`, the order of each list, how often and in what order the rule is called, and that a merge fails for no other reason. test/scale.stet checks and times maps of millions of pairs.
+### Checked at run time
+`stet add` says that the package has 10 unproved guards. That counts the checks which stay in the built code, such as on its internal indexes. For the types above, nine are proved never to fail, and the tenth is the limit of 2^56 pairs. For other types they're only checked as the program runs.
+
+If your program has claims of its own, its release proves the claims on the package's types again, for your keys and values. That takes about ten seconds the first time.
+
+### Only tested
+- That the rule is called once for each third key, in key order, that its own failure is the one that `merge` passes on, and that it can tell a side of 0.0 from one of -0.0.
+- That the refusal for a NaN is `unordered_value`, and the refusals' messages.
+
+tests/model.tests compares every call with a plain list of pairs, over generated runs, for the five kinds of keys and values in tests/worlds.tests. Those runs include both zeros, infinities, NaNs and merges that are refused partway. test/scale.stet checks and times maps of millions of pairs, and test/importer.sh releases a program that adds the package.

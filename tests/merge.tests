@@ -94,5 +94,12 @@ test "a merge that fails changes nothing, however far it had got" {
     0.0
   }) fails NoPrice { key: bad }
 
+  // The rule's own failure wins over a NaN that it gave earlier.
+  expect map.merge("a", "b", (third, _) => if third == "y" {
+    fail NoPrice { key: third }
+  } else {
+    0.0 / 0.0
+  }) fails NoPrice { key: "y" }
+
   expect listed(map) == listed(sample())
 }
