@@ -17,6 +17,7 @@
 8. Storing a pair or merging two keys is refused only if the keys are equal, a value is or holds a NaN, or my rule fails.
 9. The lists of keys, partners and pairs have each one once, in order, and the counts agree with them.
 10. No call panics or runs forever, unless my own rule does.
+11. A map's memory is in proportion to the pairs that it holds now.
 
 ## Other rules
 - Equal keys are refused first, before the value is looked at or the rule is called.

@@ -48,6 +48,8 @@ Keys and values can be of any types that have `<`: numbers, text, tuples, lists,
 
 "Log" is logarithmic in the number of keys, even when a key loses its best partner. Times are amortized, and include hash lookups. With Int keys and F64 values, storing all two million pairs of 2,000 keys took about a second and under 300 MB, and merging them down to one key took about three seconds.
 
+Memory is in proportion to the pairs that the map holds now, however many it has held before.
+
 ### Merging
 The rule is called as `rule(third, sides)`, once for each other key that's a partner of either, in key order. `sides` is `:both(kept, retired)`, `:only_kept(value)` or `:only_retired(value)`. The rule returns the kept key's new value toward `third`, or `none` to leave them unpaired. It may also fail, and `merge` passes that failure on.
 
@@ -80,4 +82,4 @@ If your program has claims of its own, its release proves the claims on the pack
 - That the rule is called once for each third key, in key order, that its own failure is the one that `merge` passes on, and that it can tell a side of 0.0 from one of -0.0.
 - That the refusal for a NaN is `unordered_value`, and the refusals' messages.
 
-tests/model.tests compares every call with a plain list of pairs, over generated runs, for the five kinds of keys and values in tests/worlds.tests. Those runs include both zeros, infinities, NaNs and merges that are refused partway. test/scale.stet checks and times maps of millions of pairs, and test/importer.sh releases a program that adds the package.
+tests/model.tests compares every call with a plain list of pairs, over generated runs, for the five kinds of keys and values in tests/worlds.tests. Those runs include both zeros, infinities, NaNs and merges that are refused partway. tests/memory.tests checks that removed pairs give their memory back. test/scale.stet checks and times maps of millions of pairs, and test/importer.sh releases a program that adds the package.

@@ -5,11 +5,14 @@
 // children of position n are 2n + 1 and 2n + 2, and each position records the winner of its
 // subtree. A change only replays the matches above it, and unlike in a heap, no entry has to move.
 
+import ./peak { Peak }
+
 part proofs/tournament
 
 pub type Ranking<K: Key + Ordered + Copy + Owned, V: Ordered + Copy + Owned> {
   pub readonly entries: Map<K, V>,
   winners: List<Int>,
+  peak: Peak,
 } where winners.size == entries.size
   claim every _, value in @entries { is_number(value) }  // None is a NaN.
   claim all_decided(@winners, @entries)
@@ -17,7 +20,7 @@ pub type Ranking<K: Key + Ordered + Copy + Owned, V: Ordered + Copy + Owned> {
 pub fn Ranking.new() -> Ranking<K, V> {
   claim result.entries.size == 0
 
-  Ranking { entries: Map(), winners: [] }
+  Ranking { entries: Map(), winners: [], peak: Peak.new() }
 }
 
 pub fn Ranking.least_key(self) -> read K? {
@@ -93,6 +96,12 @@ pub fn Ranking.remove(edit self, key: K) -> V? {
   removed = @entries.swap_remove(key)
   proof after_change(@winners, old @entries, @entries, gap)
   if gap < last { replay(edit @winners, @entries, start: gap, changed: gap) }
+
+  if @peak.should_shrink(last) {
+    @entries.shrink_to_fit()
+    @winners.shrink_to_fit()
+  }
+
   removed
 }
 

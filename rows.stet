@@ -1,12 +1,14 @@
 // A sparse table of values by row and column, which keeps the least value of each row and of the
 // whole table. It knows nothing of symmetry, which is PairMap's job.
 
+import ./peak { Peak }
 import ./ranking { Ranking }
 
 // A row is only kept while it has a value.
 pub type Rows<K: Key + Ordered + Copy + Owned, V: Ordered + Copy + Owned> {
   pub readonly by_key: Map<K, Ranking<K, V>>,
   pub readonly minimums: Ranking<K, V>,  // The least value in each row.
+  peak: Peak,                            // That of by_key, since each Ranking has its own.
 }
   claim every row, ranking in @by_key {
     ranking.least_value() is some(least) and identical(@minimums.entries.get(row), some(least))
@@ -17,7 +19,7 @@ pub type Rows<K: Key + Ordered + Copy + Owned, V: Ordered + Copy + Owned> {
 pub fn Rows.new() -> Rows<K, V> {
   claim result.by_key.size == 0
 
-  Rows { by_key: Map(), minimums: Ranking.new() }
+  Rows { by_key: Map(), minimums: Ranking.new(), peak: Peak.new() }
 }
 
 pub fn Rows.get(self, row: K, column: K) -> read V? {
@@ -64,7 +66,11 @@ pub fn Rows.remove(edit self, row: K, column: K) -> V? {
   was_least = ranking.is_least(column)
   removed = ranking.remove(column)
   if was_least { record_minimum(edit @minimums, row, ranking) }
-  if ranking.entries.is_empty() { @by_key.swap_remove(row) }
+  if ranking.entries.is_empty() {
+    @by_key.swap_remove(row)
+    free_spare_room(edit @by_key, edit @peak)
+  }
+
   removed
 }
 
@@ -79,8 +85,13 @@ pub fn Rows.remove_row(edit self, row: K) -> Map<K, V> {
   claim @cell_count() == (old self).cell_count() - result.size
 
   ranking = @by_key.swap_remove(row) else return Map()
+  free_spare_room(edit @by_key, edit @peak)
   _ = @minimums.remove(row)
   ranking.entries
+}
+
+fn free_spare_room<K: Key, Row>(edit by_key: Map<K, Row>, edit peak: Peak) {
+  if peak.should_shrink(by_key.size) { by_key.shrink_to_fit() }
 }
 
 fn record_minimum<K: Key + Ordered + Copy + Owned, V: Ordered + Copy + Owned>(
