@@ -63,7 +63,8 @@ The two keys needn't be paired with each other, or be in the map at all. So to r
 - `best_partner` and `lowest_pair` return the true minimum, with ties settled by key order, and return none only if there's no pair to choose.
 - `remove_key` removes all of a key's pairs and no others, and returns how many there were.
 - A merge leaves no pair that mentions the retired key, returns the value between the two, gives the kept key the rule's answer toward each third key, and leaves the other pairs alone.
-- `set` succeeds exactly when its keys differ and its value has no NaN. `merge` succeeds exactly when its keys differ and the rule neither fails nor gives a NaN for any third key. Both fail with `same_key` exactly when the keys are equal, and a call that fails changes nothing.
+- `set` succeeds exactly when its keys differ and its value has no NaN. `merge` succeeds exactly when its keys differ and the rule neither fails nor gives a NaN for any third key. A call that fails changes nothing.
+- Both refuse with `same_key` exactly when the keys are equal. Otherwise they refuse with `unordered_value` exactly when there's a NaN, unless the rule fails.
 - `keys`, `partners` and `pairs` list everything that they should, once each and in the order given above, and nothing else. `key_count`, `partner_count` and `size` are the lengths of those lists, and `is_empty`, `has_key` and `has` agree with `get`.
 - Every call ends, and none panics, short of storing more than 2^56 pairs.
 
@@ -80,6 +81,6 @@ If your program has claims of its own, its release proves the claims on the pack
 
 ### Only tested
 - That the rule is called once for each third key, in key order, that its own failure is the one that `merge` passes on, and that it can tell a side of 0.0 from one of -0.0.
-- That the refusal for a NaN is `unordered_value`, and the refusals' messages.
+- The refusals' messages.
 
 tests/model.tests compares every call with a plain list of pairs, over generated runs, for the five kinds of keys and values in tests/worlds.tests. Those runs include both zeros, infinities, NaNs and merges that are refused partway. tests/memory.tests checks that removed pairs give their memory back. test/scale.stet checks and times maps of millions of pairs, and test/importer.sh releases a program that adds the package.

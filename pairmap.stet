@@ -216,6 +216,7 @@ pub fn PairMap.lowest_pair(self) -> Pair<K, V>? {
 pub fn PairMap.set(edit self, a: K, b: K, take value: V) -> ignorable V? fails Refusal {
   claim fails == (a == b or old value != old value)
   claim (fails :same_key) == (a == b)
+  claim (fails :unordered_value) == (a != b and old value != old value)
   claim if fails { identical(self, old self) }
   claim if succeeds {
     identical(result, (old self).get(a, b))
@@ -308,8 +309,16 @@ pub fn PairMap.merge<K: Key + Ordered + Copy + Owned, V: Ordered + Copy + Owned,
     }
   }
 
+  spec rule_never_fails = every third: K {
+    if (old self).sides_toward(third, kept, retired) is some(sides) { rule(third, sides) succeeds }
+  }
+
   claim succeeds == can_merge
+
+  // These two are about its own refusals, and not one that the rule fails with.
   claim (fails :same_key) == (kept == retired)
+  claim (fails :unordered_value) == (kept != retired and rule_never_fails and not can_merge)
+
   claim if fails { identical(self, old self) }
   claim if succeeds { identical(result, (old self).get(kept, retired)) }
   claim if succeeds {
