@@ -58,13 +58,15 @@ The two keys needn't be paired with each other, or be in the map at all. So to r
 ### Refusals
 `set` and `merge` fail with `Refusal.same_key` if their two keys are equal, and with `Refusal.unordered_value` if a value is or holds a NaN, which has no place in an order. Infinities are fine, and 0.0 ties with -0.0. A call that fails changes nothing.
 
+If your rule fails with a `Refusal`, as it may if it changes a second map, `merge` passes that on, and it looks like one of `merge`'s own. To tell them apart, catch it in the rule.
+
 ## What's proved
 - Both orders of a pair have the same value. `set` and `remove` change that pair and no other.
 - `best_partner` and `lowest_pair` return the true minimum, with ties settled by key order, and return none only if there's no pair to choose.
 - `remove_key` removes all of a key's pairs and no others, and returns how many there were.
 - A merge leaves no pair that mentions the retired key, returns the value between the two, gives the kept key the rule's answer toward each third key, and leaves the other pairs alone.
 - `set` succeeds exactly when its keys differ and its value has no NaN. `merge` succeeds exactly when its keys differ and the rule neither fails nor gives a NaN for any third key. A call that fails changes nothing.
-- Both refuse with `same_key` exactly when the keys are equal. Otherwise they refuse with `unordered_value` exactly when there's a NaN, unless the rule fails.
+- `set` and `merge` themselves refuse with `same_key` exactly when the keys are equal. Otherwise they refuse with `unordered_value` exactly when there's a NaN, unless the rule fails.
 - `keys`, `partners` and `pairs` list everything that they should, once each and in the order given above, and nothing else. `key_count`, `partner_count` and `size` are the lengths of those lists, and `is_empty`, `has_key` and `has` agree with `get`.
 - Every call ends, and none panics, short of storing more than 2^56 pairs.
 

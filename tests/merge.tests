@@ -103,3 +103,9 @@ test "a merge that fails changes nothing, however far it had got" {
 
   expect listed(map) == listed(sample())
 }
+
+test "a refusal from the rule's own use of another map is passed on like any failure" {
+  var map = sample(), other = PairMap<Text, F64>.new()
+  expect map.merge("a", "b", (third, _) => other.set("x", third, 0.0)) fails :same_key
+  expect listed(map) == listed(sample())
+}
