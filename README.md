@@ -81,6 +81,8 @@ If your rule fails with a `Refusal`, as it may if it changes a second map, `merg
 
 If your program has claims of its own, its release proves the claims on the package's types again, for your keys and values. That takes about ten seconds the first time.
 
+Those checks keep code under `must not panic` from changing a map or asking for a minimum. Write `must only panic explicitly` instead, or `claim never panics except [pairmap.one_more]` on your function.
+
 ### Only tested
 - That the rule is called once for each third key, in key order, that its own failure is the one that `merge` passes on, and that it can tell a side of 0.0 from one of -0.0.
 - The refusals' messages.

@@ -1,7 +1,7 @@
 #!/bin/sh
 # Adds the package to a new program, and releases and runs that.
 #
-# The program has a claim of its own, so its release proves the claims on the package's types again,
+# The program has claims of its own, so its release proves the claims on the package's types again,
 # for keys and values that proved.stet doesn't have. If that failed, the user couldn't ship.
 set -eu
 
@@ -24,12 +24,19 @@ fn next_line(stop: Stop) -> Int {
   Int(stop.line) + 1
 }
 
+// README.md gives this exception by name.
+fn link(edit minutes: PairMap<Stop, List<F64>>, a: Stop, b: Stop, times: List<F64>) {
+  claim never panics except [pairmap.one_more]
+
+  minutes.set(a, b, times)
+}
+
 fn main() {
   pier = Stop { line: 1, name: "Pier" }
   mill = Stop { line: 2, name: "Mill" }
   zoo = Stop { line: 2, name: "Zoo" }
   var minutes = PairMap<Stop, List<F64>>.new()
-  minutes.set(pier, mill, [3.0])
+  link(edit minutes, pier, mill, [3.0])
   minutes.set(mill, zoo, [4.0, 1.5])
   minutes.merge(pier, mill, (third, sides) => {
     Console.print("asked about {third.name}")
