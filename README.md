@@ -79,9 +79,9 @@ If your rule fails with a `Refusal`, as it may if it changes a second map, `merg
 ### Checked at run time
 `stet add` says that the package has 10 unproved guards. That counts the checks which stay in the built code, such as on its internal indexes. For the types above, nine are proved never to fail, and the tenth is the limit of 2^56 pairs. For other types they're only checked as the program runs.
 
-If your program has claims of its own, its release proves the claims on the package's types again, for your keys and values. That takes about ten seconds the first time.
-
 Those checks keep code under `must not panic` from changing a map or asking for a minimum. Write `must only panic explicitly` instead, or `claim never panics except [pairmap.one_more]` on your function.
+
+If your program has claims of its own, its release proves the claims on the package's types again, for your keys and values. That takes about ten seconds the first time.
 
 ### Only tested
 - That the rule is called once for each third key, in key order, that its own failure is the one that `merge` passes on, and that it can tell a side of 0.0 from one of -0.0.
