@@ -1,10 +1,7 @@
 # Notes
 
 ## Open questions about the spec
-- **May a key be paired with itself?** Taken as no, since it would be its own best partner, and a merge would have no third key for it. Storing such a pair is refused.
-- **Does a key exist without a pair?** Taken as no. A key arrives with its first pair and leaves with its last, so a program that needs lone keys keeps its own set of them.
-- **Which key does a merge leave?** The caller names the one that's kept and the one that's retired.
-- **What if the rule has no sensible value for a missing side?** It may return none, and then the kept key has no pair with that third key.
+- **What is a cut after a negative number of merges?** Taken as the groups before any merge, just as a number past the end gives the final ones. Refusing it would need a new refusal, or a panic.
 
 ## What must always hold
 1. I reach the same single entry whichever way round I name a pair.
@@ -18,7 +15,15 @@
 9. The lists of keys, partners and pairs have each one once, in order, and the counts agree with them.
 10. No call panics or runs forever, unless my own rule does.
 11. A map's memory is in proportion to the pairs that it holds now.
+12. At every cut of a clustering run, each key of the run is in exactly one group, and the groups are just those that the history's merges make.
+13. Each merge of a run is of the lowest pair at that moment, and the run stops exactly when I asked.
+14. Under a ready linkage, the value between two groups is the lowest, highest or mean of the pairs stored between their members. A mean may be off by rounding, but never lies outside those values.
+15. A run is refused only for a NaN limit, a NaN from my rule or a mean over both infinities, or if my rule fails. However far it got, the map is then as it was.
+16. With a ready linkage, a run's time grows roughly in step with the number of pairs.
 
 ## Other rules
 - Equal keys are refused first, before the value is looked at or the rule is called.
 - A merge stops at its rule's first failure, but only looks for NaNs once it has every answer. So if a rule does both, the caller gets the rule's failure.
+- A run refuses a NaN limit before anything else, so its rule isn't called.
+- A run that's asked for no groups, or a negative number, goes on until its limit or its last pair.
+- Where 0.0 and -0.0 tie for the nearest or farthest, the kept group's value stands.
