@@ -1,0 +1,74 @@
+// The calls that cluster a map, one for each way to give the value between two groups.
+//
+// Each key of the map, and each of `further_keys`, starts as a group of one. A run keeps merging
+// the lowest pair, and the group with more members keeps its key, or else the smaller key is kept.
+// It stops when the lowest pair is above `limit`, when there are no more than `group_count` groups,
+// or when no pair is left. The map then holds the values between the final groups.
+//
+// The ready linkages don't use `merge`, which visits the partners of both keys. They only move the
+// retired key's pairs, and since that group at least doubles, no pair moves many times.
+
+part of pairmap
+
+// Clusters the keys. The value between two groups is the lowest that's stored between their
+// members.
+pub fn PairMap.cluster_by_nearest(
+  edit self,
+  limit: V? = none,
+  group_count: Int? = none,
+  further_keys: [K] = [],
+) -> ignorable Clustering<K, V> fails Refusal {
+  @cluster_by_extreme(:lowest, limit, group_count, further_keys)
+}
+
+// Clusters the keys. The value between two groups is the highest that's stored between their
+// members.
+pub fn PairMap.cluster_by_farthest(
+  edit self,
+  limit: V? = none,
+  group_count: Int? = none,
+  further_keys: [K] = [],
+) -> ignorable Clustering<K, V> fails Refusal {
+  @cluster_by_extreme(:highest, limit, group_count, further_keys)
+}
+
+type Extreme = lowest | highest
+
+fn Extreme.prefers<V: Ordered>(self, value: V, other: V) -> Bool {
+  match self {
+    :lowest => value < other
+    :highest => other < value
+  }
+}
+
+fn PairMap.cluster_by_extreme(
+  edit self,
+  extreme: Extreme,
+  limit: V?,
+  group_count: Int?,
+  further_keys: [K],
+) -> Clustering<K, V> fails Refusal {
+  var run = Run.new(self, limit, group_count, further_keys)
+  while run.next_merge() is some(merge) {
+    run.map.merge_extremes(merge.kept, merge.retired, extreme)
+    run.record(merge)
+  }
+
+  run.finish(edit self)
+}
+
+fn PairMap.merge_extremes(edit self, kept: K, retired: K, extreme: Extreme) {
+  for third, value in @take_partners(kept, retired) {
+    if @get(kept, third) is some(current) and not extreme.prefers(value, current) { continue }
+    @store(kept, third, value)
+  }
+}
+
+// Removes the retired key, and returns its values toward every key but the kept one.
+fn PairMap.take_partners(edit self, kept: K, retired: K) -> Map<K, V> {
+  @remove(kept, retired)
+  row = @rows.by_key.get(retired) else return Map()
+  partners = copy row.entries
+  @remove_key(retired)
+  partners
+}
