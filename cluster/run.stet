@@ -6,6 +6,7 @@ part of pairmap
 type Run<K: Key + Ordered + Copy + Owned, V: Ordered + Copy + Owned> {
   limit: V?,
   group_count: Int?,
+  keys: List<K>,
   map: PairMap<K, V>,           // The values between the groups.
   member_counts: Map<K, Size>,  // It has every group, even one with no pair.
   history: List<Merge<K, V>>,
@@ -15,10 +16,12 @@ fn Run.new(map: PairMap<K, V>, limit: V?, group_count: Int?, further_keys: [K]) 
     fails Refusal {
   if limit is some(value) and not is_ordered(value) { fail :unordered_value }
 
-  var member_counts = Map<K, Size>()
-  for key in map.keys() { member_counts[key] = 1 }
-  for key in further_keys { member_counts[key] = 1 }
-  Run { limit, group_count, map, member_counts, history: [] }
+  var keys = map.keys()
+  keys.extend(further_keys)
+  keys.sort()
+  keys.dedup()
+  member_counts = Map.of(keys, key => (key, Size(1)))
+  Run { limit, group_count, keys, map, member_counts, history: [] }
 }
 
 // Returns none when it's time to stop.
@@ -45,5 +48,5 @@ fn Run.record(edit self, take merge: Merge<K, V>) {
 // Leaves the caller's map holding the values between the final groups.
 fn Run.finish(take self, edit map: PairMap<K, V>) -> Clustering<K, V> {
   map = @map
-  Clustering { history: @history }
+  Clustering.new(@keys, @history)
 }

@@ -1,4 +1,4 @@
-import pairmap { Clustering, PairMap }
+import pairmap { Clustering, Group, PairMap }
 
 fn map_of<V: Ordered + Copy + Owned>(take pairs: List<(Text, Text, V)>) -> PairMap<Text, V> {
   var map = PairMap<Text, V>.new()
@@ -32,11 +32,18 @@ fn merges<V: Ordered + Copy + Owned + Shown>(clustering: Clustering<Text, V>) ->
   clustering.history.map(it => "{it.kept} {it.retired} {it.value} {it.member_count}")
 }
 
+fn named(groups: [Group<Text>]) -> List<Text> {
+  groups.map(group => "{group.key}: {group.members.join(" ")}")
+}
+
 test "a pair exactly at the limit is merged, and the map keeps the values between the groups" {
   var map = cities()
   clustering = map.cluster_by_farthest(limit: 930.0, further_keys: ["Oslo", "Paris", "Oslo"])
   expect merges(clustering) == ["London Paris 340 2", "Lisbon Madrid 500 2", "London Berlin 930 3"]
   expect listed(map) == ["Lisbon-London 2310"]
+  expect named(clustering.groups())
+    == ["Lisbon: Lisbon Madrid", "London: Berlin London Paris", "Oslo: Oslo"]
+  expect clustering.group_of("Berlin") == "London" and clustering.group_of("Oslo") == "Oslo"
 }
 
 test "a further key counts once toward the number of groups" {
@@ -51,6 +58,16 @@ test "ties go by the keys that the groups have now" {
   var map = map_of([("d", "e", 1), ("c", "e", 7), ("b", "d", 7), ("a", "b", 7), ("a", "e", 9)])
   expect merges(map.cluster_by_nearest()) == ["d e 1 2", "a b 7 2", "a d 7 4", "a c 7 5"]
   expect map.is_empty()
+}
+
+test "a key follows its group through every later merge" {
+  var map = map_of([("d", "e", 1), ("c", "e", 7), ("b", "d", 7), ("a", "b", 7), ("a", "e", 9)])
+  clustering = map.cluster_by_nearest()
+  expect clustering.group_of("e") == "a" and clustering.group_of("f") is none
+  expect named(clustering.groups_after(1)) == ["a: a", "b: b", "c: c", "d: d e"]
+  expect named(clustering.groups_after(3)) == ["a: a b d e", "c: c"]
+  expect named(clustering.groups_after(each(4, 5, Int.max_value()))) == ["a: a b c d e"]
+  expect clustering.groups_after(each(0, -1, Int.min_value())).size == 5
 }
 
 test "a second run starts from groups of one" {
