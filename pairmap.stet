@@ -9,7 +9,7 @@ pub module
 import ./ranking { ranks_before }
 import ./rows { Rows }
 
-part cluster/linkage, cluster/result, cluster/run
+part cluster/linkage, cluster/mean, cluster/result, cluster/run
 part proofs/listing, proofs/order
 
 // A pair is filed in the row of each of its keys, so that either key can find and rank it. No

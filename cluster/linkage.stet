@@ -32,6 +32,24 @@ pub fn PairMap.cluster_by_farthest(
   @cluster_by_extreme(:highest, limit, group_count, further_keys)
 }
 
+// Clusters the keys. The value between two groups is the mean of those that are stored between
+// their members, and a mean over both infinities is refused. This isn't a method, since a method
+// can't be for just one type of value.
+pub fn cluster_by_mean<K: Key + Ordered + Copy + Owned>(
+  edit map: PairMap<K, F64>,
+  limit: F64? = none,
+  group_count: Int? = none,
+  further_keys: [K] = [],
+) -> ignorable Clustering<K, F64> fails Refusal {
+  var run = Run.new(map, limit, group_count, further_keys), tallies = Tallies<K> { by_pair: Map() }
+  while run.next_merge() is some(merge) {
+    merge_means(edit run.map, merge.kept, merge.retired, edit tallies)
+    run.record(merge)
+  }
+
+  run.finish(edit map)
+}
+
 type Extreme = lowest | highest
 
 fn Extreme.prefers<V: Ordered>(self, value: V, other: V) -> Bool {

@@ -1,4 +1,4 @@
-import pairmap { Clustering, Group, PairMap }
+import pairmap { Clustering, Group, PairMap, cluster_by_mean }
 
 fn map_of<V: Ordered + Copy + Owned>(take pairs: List<(Text, Text, V)>) -> PairMap<Text, V> {
   var map = PairMap<Text, V>.new()
@@ -86,4 +86,67 @@ test "a NaN limit is refused, even on an empty map" {
   var map = PairMap<Text, F64>.new()
   expect map.cluster_by_nearest(limit: F64.nan()) fails :unordered_value
   expect map.cluster_by_farthest(limit: F64.nan()) fails :unordered_value
+  expect cluster_by_mean(edit map, limit: F64.nan()) fails :unordered_value
+}
+
+test "by mean, the cities end as one group" {
+  var map = cities()
+  clustering = cluster_by_mean(edit map)
+  expect merges(clustering) == [
+    "London Paris 340 2",
+    "Lisbon Madrid 500 2",
+    "London Berlin 905 3",
+    "London Lisbon {9530.0 / 6.0} 5",
+  ]
+  expect map.is_empty()
+  expect named(clustering.groups()) == ["London: Berlin Lisbon London Madrid Paris"]
+  expect clustering.group_of("Madrid") == "London" and clustering.group_of("Rome") is none
+  expect named(clustering.groups_after(2))
+    == ["Berlin: Berlin", "Lisbon: Lisbon Madrid", "London: London Paris"]
+  expect clustering.groups_after(0).size == 5 and clustering.groups_after(99) == clustering.groups()
+}
+
+test "a mean leaves out missing pairs, and groups with none between them stay apart" {
+  var map =
+    map_of([("a", "b", 1.0), ("b", "c", 2.0), ("a", "d", 10.0), ("c", "d", 40.0), ("x", "y", 5.0)])
+  clustering = cluster_by_mean(edit map, group_count: 1)
+  expect merges(clustering) == ["a b 1 2", "a c 2 3", "x y 5 2", "a d 25 4"]
+  expect named(clustering.groups()) == ["a: a b c d", "x: x y"]
+}
+
+test "an empty map gives no merges and no groups" {
+  var map = PairMap<Text, F64>.new()
+  clustering = cluster_by_mean(edit map, group_count: 1)
+  expect clustering.history.is_empty() and clustering.groups().is_empty()
+}
+
+test "a mean over both infinities is refused, and the merges before it are undone" {
+  low = -F64.infinity()
+  before = map_of([("a", "b", low), ("c", "d", low), ("c", "e", low), ("d", "e", F64.infinity())])
+  var map = copy before
+  expect cluster_by_mean(edit map) fails :unordered_value
+  expect listed(map) == listed(before)
+  expect cluster_by_mean(edit map, group_count: 4).history.size == 1
+}
+
+test "a mean doesn't overflow" {
+  var map = map_of([("a", "b", 0.0), ("a", "c", 1e308), ("b", "c", 1e308)])
+  expect merges(cluster_by_mean(edit map)) == ["a b 0 2", "a c {1e308} 3"]
+}
+
+test "a mean is still weighted by its pairs once their sum has overflowed" {
+  var map = map_of([
+    ("a", "b", -1.7e308),
+    ("a", "c", -1.7e308),
+    ("a", "d", 1.5e308),
+    ("b", "d", 1.5e308),
+    ("c", "d", -1.5e308),
+  ])
+  expect cluster_by_mean(edit map).history[2].value.is_near(0.5e308, 1e294)
+}
+
+test "rounding doesn't take a mean outside its values" {
+  var map =
+    map_of([("a", "b", 0.0), ("b", "c", 0.0), ("a", "d", 0.1), ("b", "d", 0.1), ("c", "d", 0.1)])
+  expect merges(cluster_by_mean(edit map, limit: 0.1)) == ["a b 0 2", "a c 0 3", "a d 0.1 4"]
 }
