@@ -50,6 +50,44 @@ pub fn cluster_by_mean<K: Key + Ordered + Copy + Owned>(
   run.finish(edit map)
 }
 
+// What a linkage's rule is told beyond what a merge's is. The member counts are from before the
+// merge.
+pub data Merging<V> { between: V, kept_count: Size, retired_count: Size, third_count: Size }
+
+// Clusters the keys, and calls the rule for each merge as `merge` would. If the rule fails or
+// returns a NaN, the run fails and changes nothing.
+pub fn PairMap.cluster_by_rule<K: Key + Ordered + Copy + Owned, V: Ordered + Copy + Owned, E>(
+  edit self,
+  rule: fn(K, Sides<V>, Merging<V>) -> V? fails E,
+  limit: V? = none,
+  group_count: Int? = none,
+  further_keys: [K] = [],
+) -> ignorable Clustering<K, V> fails Refusal | E {
+  var run = Run.new(self, limit, group_count, further_keys)
+  while run.next_merge() is some(merge) {
+    run.map.merge(merge.kept, merge.retired, (third, sides) => {
+      rule(third, sides, merging_toward(third, merge, run.member_counts))
+    })
+
+    run.record(merge)
+  }
+
+  run.finish(edit self)
+}
+
+fn merging_toward<K: Key, V: Copy + Owned>(
+  third: K,
+  merge: Merge<K, V>,
+  member_counts: Map<K, Size>,
+) -> Merging<V> {
+  Merging {
+    between: merge.value,
+    kept_count: member_counts[merge.kept],
+    retired_count: member_counts[merge.retired],
+    third_count: member_counts[third],
+  }
+}
+
 type Extreme = lowest | highest
 
 fn Extreme.prefers<V: Ordered>(self, value: V, other: V) -> Bool {

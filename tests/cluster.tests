@@ -1,4 +1,4 @@
-import pairmap { Clustering, Group, PairMap, cluster_by_mean }
+import pairmap { Clustering, Group, Merging, PairMap, Sides, cluster_by_mean }
 
 fn map_of<V: Ordered + Copy + Owned>(take pairs: List<(Text, Text, V)>) -> PairMap<Text, V> {
   var map = PairMap<Text, V>.new()
@@ -87,6 +87,7 @@ test "a NaN limit is refused, even on an empty map" {
   expect map.cluster_by_nearest(limit: F64.nan()) fails :unordered_value
   expect map.cluster_by_farthest(limit: F64.nan()) fails :unordered_value
   expect cluster_by_mean(edit map, limit: F64.nan()) fails :unordered_value
+  expect map.cluster_by_rule((_, _, _) => 0.0, limit: F64.nan()) fails :unordered_value
 }
 
 test "by mean, the cities end as one group" {
@@ -149,4 +150,66 @@ test "rounding doesn't take a mean outside its values" {
   var map =
     map_of([("a", "b", 0.0), ("b", "c", 0.0), ("a", "d", 0.1), ("b", "d", 0.1), ("c", "d", 0.1)])
   expect merges(cluster_by_mean(edit map, limit: 0.1)) == ["a b 0 2", "a c 0 3", "a d 0.1 4"]
+}
+
+// The squares of the distances between 0, 3, 9 and 24.
+fn squares() -> PairMap<Text, F64> {
+  map_of([
+    ("a", "b", 9.0),
+    ("a", "c", 81.0),
+    ("a", "d", 576.0),
+    ("b", "c", 36.0),
+    ("b", "d", 441.0),
+    ("c", "d", 225.0),
+  ])
+}
+
+fn ward(sides: Sides<F64>, merging: Merging<F64>) -> F64 {
+  :both(kept, retired) = sides else panic("every pair has a value")
+  (k, r, t) = (F64(merging.kept_count), F64(merging.retired_count), F64(merging.third_count))
+  ((k + t) * kept + (r + t) * retired - t * merging.between) / (k + r + t)
+}
+
+test "a rule is told the value between the two groups, and the three member counts" {
+  var map = squares(), calls = List<(Text, Sides<F64>, Merging<F64>)>()
+  clustering = map.cluster_by_rule((third, sides, merging) => {
+    calls.push((third, sides, merging))
+    ward(sides, merging)
+  })
+
+  first = Merging { between: 9.0, kept_count: 1, retired_count: 1, third_count: 1 }
+  expect calls == [
+    ("c", :both(81.0, 36.0), first),
+    ("d", :both(576.0, 441.0), first),
+    ("d", :both(675.0, 225.0), Merging { ..first, between: 75.0, kept_count: 2 }),
+  ]
+  expect merges(clustering) == ["a b 9 2", "a c 75 3", "a d 600 4"]
+}
+
+data GaveUp {}
+
+test "a rule's failure is passed on, and the merges before it are undone" {
+  var map = squares(), calls = 0
+  expect map.cluster_by_rule((_, sides, merging) => {
+    calls += 1
+    if calls == 3 { fail GaveUp {} }
+    ward(sides, merging)
+  }) fails GaveUp {}
+
+  expect listed(map) == listed(squares())
+}
+
+test "a NaN from a rule is refused, and the merges before it are undone" {
+  var map = squares()
+  expect map.cluster_by_rule((_, sides, merging) => {
+    if merging.kept_count == 2 { F64.nan() } else { ward(sides, merging) }
+  }) fails :unordered_value
+
+  expect listed(map) == listed(squares())
+}
+
+test "a group that a rule leaves with no pair still counts" {
+  var map = squares()
+  clustering = map.cluster_by_rule((_, _, _) => none)
+  expect named(clustering.groups()) == ["a: a b", "c: c d"] and map.is_empty()
 }
