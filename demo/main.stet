@@ -1,7 +1,7 @@
 // Groups cities by distance, by joining the two closest groups until only one is left. The distance
 // between two groups is the mean of the distances between their cities ("average linkage").
 
-import pairmap { PairMap, Sides }
+import pairmap { PairMap, cluster_by_mean }
 
 const kilometers: List<(Text, Text, F64)> = [
   ("Berlin", "Lisbon", 2310.0),
@@ -16,15 +16,6 @@ const kilometers: List<(Text, Text, F64)> = [
   ("Madrid", "Paris", 1050.0),
 ]
 
-fn mean_distance(sides: Sides<F64>, kept_size: F64, retired_size: F64) -> F64 {
-  match sides {
-    :both(kept, retired) => (kept * kept_size + retired * retired_size) / (kept_size + retired_size)
-
-    // The table above is complete. In one with gaps, the distance that's known would stand in.
-    :only_kept(distance) | :only_retired(distance) => distance
-  }
-}
-
 fn main() {
   var distances = PairMap<Text, F64>.new()
   for (a, b, distance) in kilometers { distances.set(a, b, distance) }
@@ -35,18 +26,11 @@ fn main() {
     }
   }
 
-  // Each group goes by the name of one of its cities.
-  var groups = Map.of(distances.keys(), city => (city, [city].list()))
-  while distances.lowest_pair() is some(closest) {
-    joining = groups.swap_remove(closest.second) else panic("each key has a group")
-    edit group = groups[closest.first]
-    Console.print("At {closest.value.round()} km: {group.join(", ")} + {joining.join(", ")}")
-
-    distances.merge(
-      closest.first,
-      closest.second,
-      (_, sides) => mean_distance(sides, F64(group.size), F64(joining.size)),
-    )
-    group.append(joining)
+  clustering = cluster_by_mean(edit distances)
+  for done, merge in clustering.history {
+    joining = clustering.groups_after(done)
+      .filter(group => group.key == merge.kept or group.key == merge.retired)
+    names = joining.map(group => group.members.join(", ")).sorted()
+    Console.print("At {merge.value.round()} km: {names.join(" + ")}")
   }
 }
