@@ -1,6 +1,6 @@
 // Runs large maps, checks their answers and prints how long each job took.
 
-import pairmap { PairMap }
+import pairmap { Clustering, Merge, PairMap, cluster_by_mean }
 import random
 
 // Merging the lowest pair under the minimum rule finds a minimum spanning tree. For points on a
@@ -49,6 +49,61 @@ fn drain_hub(count: Size) {
   if map.key_count() != 0 { panic("a key outlived its pairs") }
 }
 
+type Linkage = nearest | farthest | mean
+
+fn cluster(shape: Str, map: PairMap<Int, F64>, linkage: Linkage) -> Clustering<Int, F64> {
+  var left = copy map
+  start = Clock.monotonic()
+  clustering = match linkage {
+    :nearest => left.cluster_by_nearest()
+    :farthest => left.cluster_by_farthest()
+    :mean => cluster_by_mean(edit left)
+  }
+
+  took = Clock.monotonic() - start
+  Console.print("cluster {shape} by {linkage.name}: {took.ms()} ms")
+  if took > 10s { panic("that should take well under ten seconds") }
+
+  [group] = clustering.groups() else panic("every key should end in one group")
+  if group.members != map.keys() or not left.is_empty() { panic("a key or a pair was left out") }
+  clustering
+}
+
+// This would take quadratic time if each merge visited the kept key's partners.
+fn cluster_hub(count: Size) {
+  var map = PairMap<Int, F64>.new()
+  for key in 0..count { map.set(count, key, F64(count - key)) }
+
+  expected = List.filled_by(count, done => Merge {
+    kept: count - 1,
+    retired: if done == 0 { count } else { count - 1 - done },
+    value: F64(done + 1),
+    member_count: done + 2,
+  })
+
+  for linkage in Linkage.all {
+    clustering = cluster("a hub with {count} partners", map, linkage)
+    if clustering.history != expected { panic("the hub should take in its partners in turn") }
+  }
+}
+
+// With one value everywhere, every merge is settled by a tie.
+fn cluster_grid(side: Size, value_count: Size) {
+  var rng = random.new(3), map = PairMap<Int, F64>.new()
+  for key in 0..side * side {
+    if key % side > 0 { map.set(key, key - 1, F64(rng.below(value_count))) }
+    if key >= side { map.set(key, key - side, F64(rng.below(value_count))) }
+  }
+
+  for linkage in Linkage.all {
+    _ = cluster(
+      "a {side} by {side} grid of {value_count.with_noun("value", "values")}",
+      map,
+      linkage,
+    )
+  }
+}
+
 fn timed<E>(job: Str, run: fn() fails E) fails E {
   start = Clock.monotonic()
   run()
@@ -58,4 +113,7 @@ fn timed<E>(job: Str, run: fn() fails E) fails E {
 fn main() {
   cluster_points(2000)
   drain_hub(1_000_000)
+  cluster_hub(200_000)
+  cluster_grid(300, value_count: 1)
+  cluster_grid(300, value_count: 1_000_000)
 }
