@@ -15,8 +15,19 @@ pub type Clustering<K: Key + Ordered + Copy + Owned, V: Ordered + Copy + Owned> 
 }
 
 fn Clustering.new(take keys: List<K>, take history: List<Merge<K, V>>) -> Clustering<K, V> {
+  claim identical(result.keys, old keys) and identical(result.history, old history)
+  claim if only_merges(old keys, old history) { result.knows_final_groups() }
+
   var ended_in = destinations(history)
-  for key in keys {
+  for at, key in keys {
+    invariant every other: K {
+      ended_in.has(other) == (keys[..at].has(other) or history.any(merge => merge.retired == other))
+    }
+
+    invariant every other: K {
+      (ended_in.get(other) else other) == group_after(history, other)
+    }
+
     if not ended_in.has(key) { ended_in[key] = key }
   }
 
@@ -36,17 +47,77 @@ pub fn Clustering.groups(self) -> List<Group<K>> { @groups_after(@history.size) 
 // Lists the groups as they stood after that many merges, in order of their keys. A number past the
 // end gives the final groups, and a negative one gives those that the run began with.
 pub fn Clustering.groups_after(self, merge_count: Int) -> List<Group<K>> {
+  spec merges = @history[..max(0, min(merge_count, @history.size))]
+
+  claim every key in @keys {
+    any group in result {
+      group.key == group_after(merges, key) and group.members.has(key)
+    }
+  }
+
+  claim every group in result {
+    group.members.size > 0
+      and group.members == @keys.filter(key => group_after(merges, key) == group.key)
+  }
+
+  claim result.strictly_sorted((a, b) => a.key < b.key)
+
   moved = destinations(@history[..merge_count.clamp(0, @history.size)])
   by_group = @keys.group_by(key => moved.get(key) else key)
+  prove every group, members in by_group {
+    members == @keys.filter(key => group_after(merges, key) == group)
+  } by {
+    filter_same(
+      @keys,
+      key => (moved.get(key) else key) == group,
+      key => group_after(merges, key) == group,
+    )
+  }
+
   var groups = by_group.map((key, members) => Group { key, members })
+  proof keys_are_ordered<K>()
+  prove is_strict_weak_order(groups, (a, b) => a.key < b.key)
   groups.sort_with((a, b) => a.key < b.key)
+  prove groups.all_distinct(group => group.key)
   groups
 }
 
 // Maps each key that the merges retire to the key of the group that they leave it in.
 fn destinations<K: Key + Copy + Owned, V>(merges: [Merge<K, V>]) -> Map<K, K> {
+  claim every key: K { (result.get(key) else key) == group_after(merges, key) }
+  claim every key: K { result.has(key) == merges.any(merge => merge.retired == key) }
+
   // Going backward, the kept key's own destination is already known.
   var moved = Map<K, K>()
-  for merge in reverse merges { moved[merge.retired] = moved.get(merge.kept) else merge.kept }
+  for at, merge in reverse merges {
+    invariant every key: K { (moved.get(key) else key) == group_after(merges[at..], key) }
+    invariant every key: K {
+      moved.has(key) == merges[at..].any(merge => merge.retired == key)
+    }
+
+    moved[merge.retired] = moved.get(merge.kept) else merge.kept
+  }
+
   moved
+}
+
+// For claims: the key of the group that these merges leave a key in.
+spec fn group_after<K: Key, V>(merges: [Merge<K, V>], key: K) -> K {
+  merge = merges.first() else return key
+  group_after(merges[1..], if key == merge.retired { merge.kept } else { key })
+}
+
+spec fn only_merges<K: Key, V>(keys: [K], merges: [Merge<K, V>]) -> Bool {
+  every merge in merges { keys.has(merge.retired) }
+}
+
+// For claims: `group_of` gives the group that the history leaves a key in, if it was in the run.
+spec fn Clustering.knows_final_groups(self) -> Bool {
+  every key: K {
+    if @keys.has(key) {
+      @group_of(key) == group_after(@history, key)
+    } else {
+      @group_of(key) is none
+    }
+  }
 }
