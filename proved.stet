@@ -1,7 +1,7 @@
 // This file is only here for its proofs, and the package's users can't import it. A generic claim
 // is proved for the types and rules that something passes, so these functions pass them.
 
-import ./pairmap { PairMap, Sides }
+import ./pairmap { Clustering, Merging, PairMap, Sides, cluster_by_mean }
 
 pub fn with_whole_numbers(edit map: PairMap<Int, Int>, call: Call<Int, Int>) {
   make(edit map, call)
@@ -36,11 +36,20 @@ pub type Call<K, V> =
   | remove(K, K)
   | remove_key(K)
   | merge(K, K, rule_table: List<Row<K, V>>)
+  | cluster_by_nearest(Job<K, V>)
+  | cluster_by_farthest(Job<K, V>)
+  | cluster_by_rule(Job<K, V>, rule_tables: List<RuleTable<K, V>>)
+
+// What a run is asked for, and what's then read from its result.
+pub data Job<K, V> { limit: V?, group_count: Int?, further_keys: List<K>, key: K, cut: Int }
 
 // A table of these stands for whatever a user's rule might answer in one merge.
 pub data Row<K, V> { third: K, sides: Sides<V>, answer: Answer<V> }
 pub type Answer<V> = value(V) | unpaired | failure
 pub data RuleFailed {}
+
+// A linkage's rule is told more, so it has a table for each thing that it might be told.
+pub data RuleTable<K, V> { merging: Merging<V>, rows: List<Row<K, V>> }
 
 // It makes just one edit, so that its claims cover each method on every map.
 fn make<K: Key + Ordered + Copy + Owned, V: Ordered + Copy + Owned>(
@@ -63,7 +72,37 @@ fn make<K: Key + Ordered + Copy + Owned, V: Ordered + Copy + Owned>(
     :merge(a, b, rule_table) => {
       _ = map.merge(a, b, (third, sides) => look_up(rule_table, third, sides))
     }
+    :cluster_by_nearest(job) =>
+      read_all(map.cluster_by_nearest(job.limit, job.group_count, job.further_keys), job)
+    :cluster_by_farthest(job) =>
+      read_all(map.cluster_by_farthest(job.limit, job.group_count, job.further_keys), job)
+    :cluster_by_rule(job, rule_tables) => {
+      clustering = map.cluster_by_rule(
+        (third, sides, merging) => {
+          look_up((try rule_tables.first_where(it => it.merging == merging)).rows, third, sides)
+        },
+        job.limit,
+        job.group_count,
+        job.further_keys,
+      )
+      read_all(clustering, job)
+    }
   }
+}
+
+// A mean is only for floats, so it can't be one of the calls above.
+pub fn with_names_by_mean(edit map: PairMap<Text, F64>, job: Job<Text, F64>) {
+  claim never panics except [pairmap.one_more]
+  claim terminates
+
+  read_all(cluster_by_mean(edit map, job.limit, job.group_count, job.further_keys), job)
+}
+
+fn read_all<K: Key + Ordered + Copy + Owned, V: Ordered + Copy + Owned>(
+  clustering: Clustering<K, V>,
+  job: Job<K, V>,
+) {
+  _ = (clustering.groups(), clustering.groups_after(job.cut), clustering.group_of(job.key))
 }
 
 fn look_up<K: Equal, V: Equal + Copy>(rule_table: [Row<K, V>], third: K, sides: Sides<V>) -> V? {

@@ -18,6 +18,13 @@ pub fn PairMap.cluster_by_nearest(
   group_count: Int? = none,
   further_keys: [K] = [],
 ) -> ignorable Clustering<K, V> fails Refusal {
+  claim fails == is_nan_limit(limit)
+  claim if is_nan_limit(limit) { fails :unordered_value }
+  claim if fails { identical(self, old self) }
+  claim if succeeds {
+    result.is_run(old self, self, limit, group_count, further_keys)
+  }
+
   @cluster_by_extreme(:lowest, limit, group_count, further_keys)
 }
 
@@ -29,6 +36,13 @@ pub fn PairMap.cluster_by_farthest(
   group_count: Int? = none,
   further_keys: [K] = [],
 ) -> ignorable Clustering<K, V> fails Refusal {
+  claim fails == is_nan_limit(limit)
+  claim if is_nan_limit(limit) { fails :unordered_value }
+  claim if fails { identical(self, old self) }
+  claim if succeeds {
+    result.is_run(old self, self, limit, group_count, further_keys)
+  }
+
   @cluster_by_extreme(:highest, limit, group_count, further_keys)
 }
 
@@ -41,8 +55,17 @@ pub fn cluster_by_mean<K: Key + Ordered + Copy + Owned>(
   group_count: Int? = none,
   further_keys: [K] = [],
 ) -> ignorable Clustering<K, F64> fails Refusal {
+  claim if is_nan_limit(limit) { fails :unordered_value }
+  claim if fails { identical(map, old map) }
+  claim if succeeds {
+    result.is_run(old map, map, limit, group_count, further_keys)
+  }
+
   var run = Run.new(map, limit, group_count, further_keys), tallies = Tallies<K> { by_pair: Map() }
   while run.next_merge() is some(merge) {
+    invariant run.began_with(map, limit, group_count, further_keys) and run.is_sound()
+    decreases groups_left(run.keys, run.history)
+
     merge_means(edit run.map, merge.kept, merge.retired, edit tallies)
     run.record(merge)
   }
@@ -63,29 +86,30 @@ pub fn PairMap.cluster_by_rule<K: Key + Ordered + Copy + Owned, V: Ordered + Cop
   group_count: Int? = none,
   further_keys: [K] = [],
 ) -> ignorable Clustering<K, V> fails Refusal | E {
+  claim if is_nan_limit(limit) { fails :unordered_value }
+  claim if fails { identical(self, old self) }
+  claim if succeeds {
+    result.is_run(old self, self, limit, group_count, further_keys)
+  }
+
   var run = Run.new(self, limit, group_count, further_keys)
   while run.next_merge() is some(merge) {
+    invariant run.began_with(self, limit, group_count, further_keys) and run.is_sound()
+    decreases groups_left(run.keys, run.history)
+
     run.map.merge(merge.kept, merge.retired, (third, sides) => {
-      rule(third, sides, merging_toward(third, merge, run.member_counts))
+      rule(third, sides, Merging {
+        between: merge.value,
+        kept_count: run.member_counts.of(merge.kept),
+        retired_count: run.member_counts.of(merge.retired),
+        third_count: run.member_counts.of(third),
+      })
     })
 
     run.record(merge)
   }
 
   run.finish(edit self)
-}
-
-fn merging_toward<K: Key, V: Copy + Owned>(
-  third: K,
-  merge: Merge<K, V>,
-  member_counts: Map<K, Size>,
-) -> Merging<V> {
-  Merging {
-    between: merge.value,
-    kept_count: member_counts[merge.kept],
-    retired_count: member_counts[merge.retired],
-    third_count: member_counts[third],
-  }
 }
 
 type Extreme = lowest | highest
@@ -104,8 +128,18 @@ fn PairMap.cluster_by_extreme(
   group_count: Int?,
   further_keys: [K],
 ) -> Clustering<K, V> fails Refusal {
+  claim fails == is_nan_limit(limit)
+  claim if is_nan_limit(limit) { fails :unordered_value }
+  claim if fails { identical(self, old self) }
+  claim if succeeds {
+    result.is_run(old self, self, limit, group_count, further_keys)
+  }
+
   var run = Run.new(self, limit, group_count, further_keys)
   while run.next_merge() is some(merge) {
+    invariant run.began_with(self, limit, group_count, further_keys) and run.is_sound()
+    decreases groups_left(run.keys, run.history)
+
     run.map.merge_extremes(merge.kept, merge.retired, extreme)
     run.record(merge)
   }
@@ -114,7 +148,18 @@ fn PairMap.cluster_by_extreme(
 }
 
 fn PairMap.merge_extremes(edit self, kept: K, retired: K, extreme: Extreme) {
-  for third, value in @take_partners(kept, retired) {
+  claim never panics except [one_more]
+  claim if kept != retired { @only_moved_pairs(old self, kept, retired) }
+
+  partners = @take_partners(kept, retired)
+  spec without = self
+  for third, value in partners {
+    invariant every a: K, b: K {
+      if @has(a, b) {
+        without.has(a, b) or (a == kept and partners.has(b)) or (b == kept and partners.has(a))
+      }
+    }
+
     if @get(kept, third) is some(current) and not extreme.prefers(value, current) { continue }
     @store(kept, third, value)
   }
@@ -122,9 +167,26 @@ fn PairMap.merge_extremes(edit self, kept: K, retired: K, extreme: Extreme) {
 
 // Removes the retired key, and returns its values toward every key but the kept one.
 fn PairMap.take_partners(edit self, kept: K, retired: K) -> Map<K, V> {
+  claim every third, value in result { third != kept and value == value }
+  claim every third: K {
+    identical(result.get(third), if third == kept { none } else { (old self).get(retired, third) })
+  }
+
+  claim every a: K, b: K {
+    identical(@get(a, b), if a == retired or b == retired { none } else { (old self).get(a, b) })
+  }
+
   @remove(kept, retired)
   row = @rows.by_key.get(retired) else return Map()
   partners = copy row.entries
   @remove_key(retired)
   partners
+}
+
+spec fn PairMap.only_moved_pairs(self, before: PairMap<K, V>, kept: K, retired: K) -> Bool {
+  every a: K, b: K {
+    if @has(a, b) {
+      a != retired and (a == kept or before.has(a, b) or before.has(a, retired))
+    }
+  }
 }

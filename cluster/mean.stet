@@ -28,7 +28,17 @@ fn merge_means<K: Key + Ordered + Copy + Owned>(
   retired: K,
   edit tallies: Tallies<K>,
 ) fails Refusal {
-  for third, moving in map.take_partners(kept, retired) {
+  claim if kept != retired { map.only_moved_pairs(old map, kept, retired) }
+
+  partners = map.take_partners(kept, retired)
+  spec without = map
+  for third, moving in partners {
+    invariant every a: K, b: K {
+      if map.has(a, b) {
+        without.has(a, b) or (a == kept and partners.has(b)) or (b == kept and partners.has(a))
+      }
+    }
+
     var mean = moving, tally = tallies.remove(retired, third, moving)
     if map.get(kept, third) is some(current) {
       (mean, tally) = pooled(current, tallies.remove(kept, third, current), mean, tally)

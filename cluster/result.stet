@@ -3,7 +3,7 @@
 part of pairmap
 
 // One merge of a run: the value that was between the two groups, and the new group's size.
-pub data Merge<K, V> { kept: K, retired: K, value: V, member_count: Size }
+pub data Merge<K, V> { kept: K, retired: K, value: V, member_count: Int }
 
 // A group goes by the key of one of its members. They're listed in key order.
 pub data Group<K> { key: K, members: List<K> }

@@ -7,31 +7,72 @@ type Run<K: Key + Ordered + Copy + Owned, V: Ordered + Copy + Owned> {
   limit: V?,
   group_count: Int?,
   keys: List<K>,
-  map: PairMap<K, V>,           // The values between the groups.
-  member_counts: Map<K, Size>,  // It has every group, even one with no pair.
+  map: PairMap<K, V>,  // The values between the groups.
+  member_counts: MemberCounts<K>,
   history: List<Merge<K, V>>,
 }
 
+// It leaves out a group of one, as they all are at first.
+type MemberCounts<K: Key + Owned> { by_group: Map<K, Size> }
+
+fn MemberCounts.of(self, group: K) -> Size { @by_group.get(group) else 1 }
+
 fn Run.new(map: PairMap<K, V>, limit: V?, group_count: Int?, further_keys: [K]) -> Run<K, V>
     fails Refusal {
+  claim fails == is_nan_limit(limit) and (fails :unordered_value) == is_nan_limit(limit)
+  claim if succeeds {
+    result.began_with(map, limit, group_count, further_keys) and result.is_sound()
+  }
+
+  claim if succeeds { identical(result.map, map) and result.history.size == 0 }
+
   if limit is some(value) and not is_ordered(value) { fail :unordered_value }
 
   var keys = map.keys()
   keys.extend(further_keys)
+  proof keys_are_ordered<K>()
+  prove is_strict_weak_order(keys, (a, b) => a < b)
   keys.sort()
   keys.dedup()
-  member_counts = Map.of(keys, key => (key, Size(1)))
-  Run { limit, group_count, keys, map, member_counts, history: [] }
+  prove keys.strictly_sorted((a, b) => a < b)
+  prove keys.all_distinct(key => key)
+  prove every key in keys { members_after(keys, List<Merge<K, V>>(), key) == 1 } by {
+    starts_alone<K, V>(keys, key)
+  }
+
+  prove groups_left(keys, List<Merge<K, V>>()) == keys.size
+  Run {
+    limit,
+    group_count,
+    keys,
+    map,
+    member_counts: MemberCounts { by_group: Map() },
+    history: [],
+  }
 }
 
 // Returns none when it's time to stop.
 fn Run.next_merge(self) -> Merge<K, V>? {
+  claim (result is none) == should_stop(@map, @keys.size - @history.size, @limit, @group_count)
+  claim if result is some(merge) {
+    @map.lowest_pair() is some(lowest)
+      and identical(merge.value, lowest.value)
+      and ((merge.kept, merge.retired) == (lowest.first, lowest.second)
+        or (merge.retired, merge.kept) == (lowest.first, lowest.second))
+  }
+
+  claim if @is_sound() and result is some(merge) {
+    @may_follow(@history, merge) and merge.member_count <= @keys.size
+  }
+
   Pair { first, second, value } = try @map.lowest_pair()
   if @limit is some(limit) and value > limit { return none }
-  if @group_count is some(wanted) and @member_counts.size <= wanted { return none }
+  if @group_count is some(wanted) and @keys.size - @history.size <= wanted { return none }
 
-  member_count = @member_counts[first] + @member_counts[second]
-  if @member_counts[second] > @member_counts[first] {
+  proof groups_are_apart(@keys, @history, first, second)
+  (first_count, second_count) = (@member_counts.of(first), @member_counts.of(second))
+  member_count = first_count + second_count
+  if second_count > first_count {
     Merge { kept: second, retired: first, value, member_count }
   } else {
     Merge { kept: first, retired: second, value, member_count }
@@ -40,13 +81,125 @@ fn Run.next_merge(self) -> Merge<K, V>? {
 
 // Call this once the linkage has merged the two keys in the map.
 fn Run.record(edit self, take merge: Merge<K, V>) {
-  @member_counts.swap_remove(merge.retired)
-  @member_counts[merge.kept] = merge.member_count
+  claim identical(@history, old @history + [old merge])
+  claim every key: K {
+    group_after(@history, key) == group_after_one(old merge, group_after(old @history, key))
+  }
+
+  claim if (old self).follows_history() and (old self).may_follow(old @history, old merge) {
+    @follows_history()
+  }
+
+  prove every key: K {
+    group_after(@history + [merge], key) == group_after_one(merge, group_after(@history, key))
+  } by {
+    one_more_merge(@history, merge, key)
+  }
+
+  prove every group: K {
+    if merge.kept != merge.retired and group != merge.retired {
+      members_after(@keys, @history + [merge], group)
+        == members_after(@keys, @history, group)
+          + if group == merge.kept { members_after(@keys, @history, merge.retired) } else { 0 }
+    }
+  } by {
+    members_add_up(@keys, @history, merge, group)
+  }
+
+  proof one_group_fewer(@keys, @history, merge)
+  @member_counts.by_group.swap_remove(merge.retired)
+  @member_counts.by_group[merge.kept] = merge.member_count
   @history.push(merge)
 }
 
 // Leaves the caller's map holding the values between the final groups.
 fn Run.finish(take self, edit map: PairMap<K, V>) -> Clustering<K, V> {
+  claim identical(map, (old self).map)
+  claim identical(result.keys, (old self).keys) and identical(result.history, (old self).history)
+  claim if (old self).follows_history() { result.knows_final_groups() }
+
   map = @map
   Clustering.new(@keys, @history)
+}
+
+// For claims: the limit is or holds a NaN.
+spec fn is_nan_limit<V: Equal>(limit: V?) -> Bool { limit is some(value) and value != value }
+
+// For claims: a run has to stop once it has this map and this many groups.
+spec fn should_stop<K: Key + Ordered + Copy + Owned, V: Ordered + Copy + Owned>(
+  map: PairMap<K, V>,
+  groups: Int,
+  limit: V?,
+  group_count: Int?,
+) -> Bool {
+  lowest = map.lowest_pair() else return true
+  (limit is some(highest) and highest < lowest.value)
+    or (group_count is some(wanted) and groups <= wanted)
+}
+
+// For claims: the keys of a run, each once and in order.
+spec fn are_keys_of<K: Key + Ordered + Copy + Owned, V: Ordered + Copy + Owned>(
+  keys: [K],
+  map: PairMap<K, V>,
+  further_keys: [K],
+) -> Bool {
+  keys.strictly_sorted((a, b) => a < b)
+    and every key: K { keys.has(key) == (map.has_key(key) or further_keys.has(key)) }
+}
+
+// For claims: how many members a group has after these merges.
+spec fn members_after<K: Key, V>(keys: [K], merges: [Merge<K, V>], group: K) -> Int {
+  keys.count(key => group_after(merges, key) == group)
+}
+
+// For claims: after these merges, a group goes by this key, which is one of its members.
+spec fn is_group<K: Key, V>(keys: [K], merges: [Merge<K, V>], key: K) -> Bool {
+  keys.has(key) and group_after(merges, key) == key
+}
+
+// For claims: how many groups there are after these merges.
+spec fn groups_left<K: Key, V>(keys: [K], merges: [Merge<K, V>]) -> Int {
+  keys.count(key => group_after(merges, key) == key)
+}
+
+// For claims: the merge joins two groups that the earlier ones left, and keeps the right key.
+spec fn joins_two_groups<K: Key + Ordered, V>(
+  keys: [K],
+  earlier: [Merge<K, V>],
+  merge: Merge<K, V>,
+) -> Bool {
+  kept = members_after(keys, earlier, merge.kept)
+  retired = members_after(keys, earlier, merge.retired)
+  is_group(keys, earlier, merge.kept)
+    and is_group(keys, earlier, merge.retired)
+    and merge.kept != merge.retired
+    and merge.member_count == kept + retired
+    and (kept > retired or (kept == retired and merge.kept < merge.retired))
+}
+
+// For claims: a merge at this value, when there are this many groups, isn't past the stop.
+spec fn is_wanted<V: Ordered>(value: V, groups: Int, limit: V?, group_count: Int?) -> Bool {
+  (if limit is some(highest) { value <= highest })
+    and (if group_count is some(wanted) { groups > wanted })
+}
+
+// For claims: what holds of a run that took the map from `before` to `after`, whatever its linkage.
+spec fn Clustering.is_run(
+  self,
+  before: PairMap<K, V>,
+  after: PairMap<K, V>,
+  limit: V?,
+  group_count: Int?,
+  further_keys: [K],
+) -> Bool {
+  are_keys_of(@keys, before, further_keys)
+    and @knows_final_groups()
+    and (every at, merge in @history {
+      joins_two_groups(@keys, @history[..at], merge)
+        and is_wanted(merge.value, groups_left(@keys, @history[..at]), limit, group_count)
+    })
+    and should_stop(after, groups_left(@keys, @history), limit, group_count)
+    and every a: K, b: K {
+      if after.has(a, b) { @group_of(a) == a }
+    }
 }
