@@ -10,7 +10,7 @@ import ./ranking { ranks_before }
 import ./rows { Rows }
 
 part cluster/linkage, cluster/mean, cluster/result, cluster/run
-part proofs/listing, proofs/order, proofs/runs
+part proofs/linking, proofs/listing, proofs/order, proofs/runs
 
 // A pair is filed in the row of each of its keys, so that either key can find and rank it. No
 // method lends a value for editing, since the two rows and their rankings have to change together.

@@ -25,6 +25,8 @@ pub fn PairMap.cluster_by_nearest(
     result.is_run(old self, self, limit, group_count, further_keys)
   }
 
+  claim if succeeds { @links_groups(old self, result.history, :nearest) }
+
   @cluster_by_extreme(:lowest, limit, group_count, further_keys)
 }
 
@@ -42,6 +44,8 @@ pub fn PairMap.cluster_by_farthest(
   claim if succeeds {
     result.is_run(old self, self, limit, group_count, further_keys)
   }
+
+  claim if succeeds { @links_groups(old self, result.history, :farthest) }
 
   @cluster_by_extreme(:highest, limit, group_count, further_keys)
 }
@@ -61,12 +65,20 @@ pub fn cluster_by_mean<K: Key + Ordered + Copy + Owned>(
     result.is_run(old map, map, limit, group_count, further_keys)
   }
 
+  claim if succeeds { map.links_groups(old map, result.history, :mean) }
+
   var run = Run.new(map, limit, group_count, further_keys), tallies = Tallies<K> { by_pair: Map() }
+  proof linked_at_first(map, run.history, :mean)
   while run.next_merge() is some(merge) {
     invariant run.began_with(map, limit, group_count, further_keys) and run.is_sound()
-    decreases groups_left(run.keys, run.history)
+    invariant run.map.links_groups(map, run.history, :mean)
+    decreases run.keys.size - run.history.size
 
+    spec before = run.map
     merge_means(edit run.map, merge.kept, merge.retired, edit tallies)
+    proof pairs_only_groups(run, merge, before, :mean)
+    proof stays_linked(map, run.history, merge, before, run.map, :mean)
+    prove run.is_due(merge)
     run.record(merge)
   }
 
@@ -95,7 +107,7 @@ pub fn PairMap.cluster_by_rule<K: Key + Ordered + Copy + Owned, V: Ordered + Cop
   var run = Run.new(self, limit, group_count, further_keys)
   while run.next_merge() is some(merge) {
     invariant run.began_with(self, limit, group_count, further_keys) and run.is_sound()
-    decreases groups_left(run.keys, run.history)
+    decreases run.keys.size - run.history.size
 
     run.map.merge(merge.kept, merge.retired, (third, sides) => {
       rule(third, sides, Merging {
@@ -106,6 +118,7 @@ pub fn PairMap.cluster_by_rule<K: Key + Ordered + Copy + Owned, V: Ordered + Cop
       })
     })
 
+    prove run.is_due(merge)
     run.record(merge)
   }
 
@@ -128,6 +141,7 @@ fn PairMap.cluster_by_extreme(
   group_count: Int?,
   further_keys: [K],
 ) -> Clustering<K, V> fails Refusal {
+  claim never panics except [one_more]
   claim fails == is_nan_limit(limit)
   claim if is_nan_limit(limit) { fails :unordered_value }
   claim if fails { identical(self, old self) }
@@ -135,12 +149,20 @@ fn PairMap.cluster_by_extreme(
     result.is_run(old self, self, limit, group_count, further_keys)
   }
 
+  claim if succeeds { @links_groups(old self, result.history, extreme.linkage()) }
+
   var run = Run.new(self, limit, group_count, further_keys)
+  proof linked_at_first(self, run.history, extreme.linkage())
   while run.next_merge() is some(merge) {
     invariant run.began_with(self, limit, group_count, further_keys) and run.is_sound()
-    decreases groups_left(run.keys, run.history)
+    invariant run.map.links_groups(self, run.history, extreme.linkage())
+    decreases run.keys.size - run.history.size
 
+    spec before = run.map
     run.map.merge_extremes(merge.kept, merge.retired, extreme)
+    proof pairs_only_groups(run, merge, before, extreme.linkage())
+    proof stays_linked(self, run.history, merge, before, run.map, extreme.linkage())
+    prove run.is_due(merge)
     run.record(merge)
   }
 
@@ -149,19 +171,29 @@ fn PairMap.cluster_by_extreme(
 
 fn PairMap.merge_extremes(edit self, kept: K, retired: K, extreme: Extreme) {
   claim never panics except [one_more]
-  claim if kept != retired { @only_moved_pairs(old self, kept, retired) }
+  claim if kept != retired { @is_merge_of(old self, kept, retired, extreme.linkage()) }
 
   partners = @take_partners(kept, retired)
   spec without = self
   for third, value in partners {
     invariant every a: K, b: K {
-      if @has(a, b) {
-        without.has(a, b) or (a == kept and partners.has(b)) or (b == kept and partners.has(a))
+      a == kept or b == kept or identical(@get(a, b), without.get(a, b))
+    }
+
+    invariant every other: K {
+      if partners.has(other) and not _rest.has(other) {
+        extreme.linkage().combines(without.get(kept, other), partners.get(other), @get(kept, other))
+      } else {
+        identical(@get(kept, other), without.get(kept, other))
       }
     }
 
+    prove identical(@get(kept, third), without.get(kept, third))
+    proof holds_no_nan(self, kept, third)
+    proof extreme_combines(extreme, @get(kept, third), value)
     if @get(kept, third) is some(current) and not extreme.prefers(value, current) { continue }
     @store(kept, third, value)
+    prove extreme.linkage().combines(without.get(kept, third), value, @get(kept, third))
   }
 }
 
@@ -183,10 +215,53 @@ fn PairMap.take_partners(edit self, kept: K, retired: K) -> Map<K, V> {
   partners
 }
 
-spec fn PairMap.only_moved_pairs(self, before: PairMap<K, V>, kept: K, retired: K) -> Bool {
-  every a: K, b: K {
-    if @has(a, b) {
-      a != retired and (a == kept or before.has(a, b) or before.has(a, retired))
+spec type Linkage = nearest | farthest | mean
+
+// For claims: this map has the right value between every two groups that the merges leave.
+spec fn PairMap.links_groups(
+  self,
+  stored: PairMap<K, V>,
+  merges: [Merge<K, V>],
+  linkage: Linkage,
+) -> Bool {
+  every x: K, y: K { x == y or linkage.allows(@get(x, y), stored, merges, x, y) }
+}
+
+// For claims: groups x and y have a value just if some pair is stored between their members. It
+// lies among those pairs' values. None of them is below the nearest, or above the farthest.
+spec fn Linkage.allows<K: Key + Ordered + Copy + Owned, V: Ordered + Copy + Owned>(
+  self,
+  link: V?,
+  stored: PairMap<K, V>,
+  merges: [Merge<K, V>],
+  x: K,
+  y: K,
+) -> Bool {
+  opaque
+  (every a: K, b: K {
+    if stored.across(merges, x, y, a, b) is some(value) {
+      link is some(linked) and @admits(linked, value)
     }
+  })
+    and if link is some(linked) {
+      (any a: K, b: K {
+        stored.across(merges, x, y, a, b) is some(value) and value <= linked
+      })
+        and any a: K, b: K {
+          stored.across(merges, x, y, a, b) is some(value) and linked <= value
+        }
+    }
+}
+
+spec fn Linkage.admits<V: Ordered>(self, linked: V, value: V) -> Bool {
+  match self {
+    :nearest => linked <= value
+    :farthest => value <= linked
+    :mean => true
   }
+}
+
+// For claims: the value between a and b, if the merges leave a in group x and b in group y.
+spec fn PairMap.across(self, merges: [Merge<K, V>], x: K, y: K, a: K, b: K) -> V? {
+  if group_after(merges, a) == x and group_after(merges, b) == y { @get(a, b) } else { none }
 }

@@ -28,23 +28,32 @@ fn merge_means<K: Key + Ordered + Copy + Owned>(
   retired: K,
   edit tallies: Tallies<K>,
 ) fails Refusal {
-  claim if kept != retired { map.only_moved_pairs(old map, kept, retired) }
+  claim if succeeds and kept != retired { map.is_merge_of(old map, kept, retired, :mean) }
 
   partners = map.take_partners(kept, retired)
   spec without = map
   for third, moving in partners {
     invariant every a: K, b: K {
-      if map.has(a, b) {
-        without.has(a, b) or (a == kept and partners.has(b)) or (b == kept and partners.has(a))
+      a == kept or b == kept or identical(map.get(a, b), without.get(a, b))
+    }
+
+    invariant every other: K {
+      if partners.has(other) and not _rest.has(other) {
+        Linkage.mean.combines(without.get(kept, other), partners.get(other), map.get(kept, other))
+      } else {
+        identical(map.get(kept, other), without.get(kept, other))
       }
     }
 
+    prove identical(map.get(kept, third), without.get(kept, third))
+    proof holds_no_nan(map, kept, third)
     var mean = moving, tally = tallies.remove(retired, third, moving)
     if map.get(kept, third) is some(current) {
       (mean, tally) = pooled(current, tallies.remove(kept, third, current), mean, tally)
     }
 
     map.set(kept, third, mean)
+    prove Linkage.mean.combines(without.get(kept, third), moving, map.get(kept, third))
     tallies.add(kept, third, tally)
   }
 }
@@ -52,6 +61,8 @@ fn merge_means<K: Key + Ordered + Copy + Owned>(
 // Returns the mean and the tally of two sets of values together. The mean of both infinities is
 // NaN.
 fn pooled(a: F64, a_tally: Tally, b: F64, b_tally: Tally) -> (F64, Tally) {
+  claim if a == a and b == b and result.0 == result.0 { a <= result.0 <= b or b <= result.0 <= a }
+
   tally = Tally { count: a_tally.count + b_tally.count, sum: a_tally.sum + b_tally.sum }
 
   // Dividing the sum keeps equal means of whole numbers tied. Weights are for a sum that overflows.

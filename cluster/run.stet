@@ -62,7 +62,7 @@ fn Run.next_merge(self) -> Merge<K, V>? {
   }
 
   claim if @is_sound() and result is some(merge) {
-    @may_follow(@history, merge) and merge.member_count <= @keys.size
+    @may_follow(@history, merge) and 0 <= merge.member_count <= @keys.size
   }
 
   Pair { first, second, value } = try @map.lowest_pair()
@@ -81,14 +81,10 @@ fn Run.next_merge(self) -> Merge<K, V>? {
 
 // Call this once the linkage has merged the two keys in the map.
 fn Run.record(edit self, take merge: Merge<K, V>) {
+  require 0 <= merge.member_count <= @keys.size
+  claim never panics
   claim identical(@history, old @history + [old merge])
-  claim every key: K {
-    group_after(@history, key) == group_after_one(old merge, group_after(old @history, key))
-  }
-
-  claim if (old self).follows_history() and (old self).may_follow(old @history, old merge) {
-    @follows_history()
-  }
+  claim if (old self).is_due(old merge) { @is_sound() }
 
   prove every key: K {
     group_after(@history + [merge], key) == group_after_one(merge, group_after(@history, key))

@@ -21,6 +21,20 @@ spec fn Run.is_sound(self) -> Bool {
   }
 }
 
+// The linkage has made this merge in the map, and it only remains to record it.
+spec fn Run.is_due(self, merge: Merge<K, V>) -> Bool {
+  @follows_history()
+    and not is_nan_limit(@limit)
+    and @may_follow(@history, merge)
+    and @map.retires(merge, @keys, @history)
+}
+
+spec fn PairMap.retires(self, merge: Merge<K, V>, keys: [K], earlier: [Merge<K, V>]) -> Bool {
+  every a: K, b: K {
+    if @has(a, b) { a != merge.retired and is_group(keys, earlier, a) }
+  }
+}
+
 // The counts are those of the groups that the history makes, and each merge was in order.
 spec fn Run.follows_history(self) -> Bool {
   @keys.all_distinct(key => key)

@@ -1,0 +1,251 @@
+// Why a ready linkage, which only ever looks at two values, is right for all the stored pairs.
+
+part of pairmap
+
+spec fn Extreme.linkage(self) -> Linkage {
+  if self is :lowest { :nearest } else { :farthest }
+}
+
+// What a merge may make of its two groups' values toward a third.
+spec fn Linkage.combines<V: Ordered>(self, kept: V?, retired: V?, merged: V?) -> Bool {
+  a = kept else return identical(merged, retired)
+  b = retired else return identical(merged, kept)
+  merged is some(value)
+    and (a <= value or b <= value)
+    and (value <= a or value <= b)
+    and @admits(value, a)
+    and @admits(value, b)
+}
+
+spec fn PairMap.is_merge_of(
+  self,
+  before: PairMap<K, V>,
+  kept: K,
+  retired: K,
+  linkage: Linkage,
+) -> Bool {
+  (every a: K, b: K {
+    if a == retired or b == retired {
+      @get(a, b) is none
+    } else {
+      a == kept or b == kept or identical(@get(a, b), before.get(a, b))
+    }
+  })
+    and every third: K {
+      third == kept
+        or third == retired
+        or linkage.combines(before.get(kept, third), before.get(retired, third), @get(kept, third))
+    }
+}
+
+proof fn values_are_ordered<V: Ordered>() {
+  claim every a: V, b: V, c: V {
+    if a <= b and b <= c { a <= c }
+  }
+}
+
+proof fn holds_no_nan<K: Key + Ordered + Copy + Owned, V: Ordered + Copy + Owned>(
+  map: PairMap<K, V>,
+  a: K,
+  b: K,
+) {
+  claim if map.get(a, b) is some(value) { value == value }
+}
+
+proof fn extreme_combines<V: Ordered>(extreme: Extreme, kept: V?, retired: V) {
+  require retired == retired, if kept is some(value) { value == value }
+  claim extreme.linkage().combines(
+    kept,
+    retired,
+    if kept is some(current) and not extreme.prefers(retired, current) { kept } else { retired },
+  )
+}
+
+proof fn linked_at_first<K: Key + Ordered + Copy + Owned, V: Ordered + Copy + Owned>(
+  map: PairMap<K, V>,
+  merges: [Merge<K, V>],
+  linkage: Linkage,
+) {
+  require merges.size == 0
+  claim map.links_groups(map, merges, linkage)
+
+  prove every x: K, y: K { linkage.allows(map.get(x, y), map, merges, x, y) } by {
+    prove identical(map.across(merges, x, y, x, y), map.get(x, y))
+    prove if map.get(x, y) is some(value) { value == value }
+  }
+}
+
+proof fn pairs_only_groups<K: Key + Ordered + Copy + Owned, V: Ordered + Copy + Owned>(
+  run: Run<K, V>,
+  merge: Merge<K, V>,
+  before: PairMap<K, V>,
+  linkage: Linkage,
+) {
+  require run.map.is_merge_of(before, merge.kept, merge.retired, linkage)
+  require is_group(run.keys, run.history, merge.kept)
+  require every a: K, b: K {
+    if before.has(a, b) { is_group(run.keys, run.history, a) }
+  }
+
+  claim run.map.retires(merge, run.keys, run.history)
+
+  prove every a: K, b: K {
+    if run.map.has(a, b) and a != merge.kept {
+      a != merge.retired and (before.has(a, b) or before.has(a, merge.retired))
+    }
+  } by {
+    prove run.map.has(b, a)
+    prove if b == merge.kept { before.has(b, a) or before.has(merge.retired, a) }
+  }
+}
+
+proof fn stays_linked<K: Key + Ordered + Copy + Owned, V: Ordered + Copy + Owned>(
+  stored: PairMap<K, V>,
+  earlier: [Merge<K, V>],
+  merge: Merge<K, V>,
+  before: PairMap<K, V>,
+  after: PairMap<K, V>,
+  linkage: Linkage,
+) {
+  require merge.kept != merge.retired
+  require before.links_groups(stored, earlier, linkage)
+  require after.is_merge_of(before, merge.kept, merge.retired, linkage)
+  claim after.links_groups(stored, earlier + [merge], linkage)
+
+  spec merges = earlier + [merge]
+  spec kept = merge.kept
+  spec retired = merge.retired
+  prove every key: K {
+    group_after(merges, key) == group_after_one(merge, group_after(earlier, key))
+  } by {
+    one_more_merge(earlier, merge, key)
+  }
+
+  prove every third: K {
+    if third != kept and third != retired {
+      linkage.allows(after.get(kept, third), stored, merges, kept, third)
+        and linkage.allows(after.get(kept, third), stored, merges, third, kept)
+    }
+  } by {
+    prove linkage.allows(before.get(kept, third), stored, earlier, kept, third)
+    prove linkage.allows(before.get(retired, third), stored, earlier, retired, third)
+    prove linkage.combines(
+      before.get(kept, third),
+      before.get(retired, third),
+      after.get(kept, third),
+    )
+    links_pool(
+      stored,
+      earlier,
+      merges,
+      merge,
+      third,
+      before.get(kept, third),
+      before.get(retired, third),
+      after.get(kept, third),
+      linkage,
+    )
+    links_both_ways(stored, merges, kept, third, after.get(kept, third), linkage)
+  }
+
+  prove every x: K, y: K {
+    if x != y and x != kept and y != kept { linkage.allows(after.get(x, y), stored, merges, x, y) }
+  } by {
+    prove linkage.allows(before.get(x, y), stored, earlier, x, y)
+    links_stand(stored, earlier, merges, merge, x, y, before.get(x, y), linkage)
+    prove identical(
+      after.get(x, y),
+      if x == retired or y == retired { none } else { before.get(x, y) },
+    )
+  }
+
+  prove every other: K {
+    if other != kept {
+      linkage.allows(after.get(kept, other), stored, merges, kept, other)
+        and linkage.allows(after.get(other, kept), stored, merges, other, kept)
+    }
+  } by {
+    prove identical(after.get(kept, other), after.get(other, kept))
+    links_stand(stored, earlier, merges, merge, kept, retired, none, linkage)
+    links_stand(stored, earlier, merges, merge, retired, kept, none, linkage)
+  }
+}
+
+// The retired group has no pairs, and those between two other groups are as they were.
+proof fn links_stand<K: Key + Ordered + Copy + Owned, V: Ordered + Copy + Owned>(
+  stored: PairMap<K, V>,
+  earlier: [Merge<K, V>],
+  merges: [Merge<K, V>],
+  merge: Merge<K, V>,
+  x: K,
+  y: K,
+  link: V?,
+  linkage: Linkage,
+) {
+  require merge.kept != merge.retired
+  require every key: K {
+    group_after(merges, key) == group_after_one(merge, group_after(earlier, key))
+  }
+
+  claim if x == merge.retired or y == merge.retired {
+    linkage.allows(none, stored, merges, x, y)
+  } else if x != merge.kept and y != merge.kept and linkage.allows(link, stored, earlier, x, y) {
+    linkage.allows(link, stored, merges, x, y)
+  }
+
+  if x == merge.retired or y == merge.retired {
+    prove every a: K, b: K { stored.across(merges, x, y, a, b) is none }
+  } else if x != merge.kept and y != merge.kept {
+    prove every a: K, b: K {
+      identical(stored.across(merges, x, y, a, b), stored.across(earlier, x, y, a, b))
+    }
+  }
+}
+
+// The pairs toward a third group are those that the kept group had, and those that the retired had.
+proof fn links_pool<K: Key + Ordered + Copy + Owned, V: Ordered + Copy + Owned>(
+  stored: PairMap<K, V>,
+  earlier: [Merge<K, V>],
+  merges: [Merge<K, V>],
+  merge: Merge<K, V>,
+  third: K,
+  kept: V?,
+  retired: V?,
+  merged: V?,
+  linkage: Linkage,
+) {
+  require third != merge.kept, third != merge.retired
+  require every key: K {
+    group_after(merges, key) == group_after_one(merge, group_after(earlier, key))
+  }
+
+  require linkage.allows(kept, stored, earlier, merge.kept, third)
+  require linkage.allows(retired, stored, earlier, merge.retired, third)
+  require linkage.combines(kept, retired, merged)
+  claim linkage.allows(merged, stored, merges, merge.kept, third)
+
+  values_are_ordered<V>()
+  prove every a: K, b: K {
+    identical(
+      stored.across(merges, merge.kept, third, a, b),
+      stored.across(earlier, merge.kept, third, a, b)
+        else stored.across(earlier, merge.retired, third, a, b),
+    )
+  }
+}
+
+proof fn links_both_ways<K: Key + Ordered + Copy + Owned, V: Ordered + Copy + Owned>(
+  stored: PairMap<K, V>,
+  merges: [Merge<K, V>],
+  x: K,
+  y: K,
+  link: V?,
+  linkage: Linkage,
+) {
+  require linkage.allows(link, stored, merges, x, y)
+  claim linkage.allows(link, stored, merges, y, x)
+
+  prove every a: K, b: K {
+    identical(stored.across(merges, y, x, a, b), stored.across(merges, x, y, b, a))
+  }
+}
