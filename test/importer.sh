@@ -44,6 +44,13 @@ fn main() {
   })
 
   for pair in minutes.pairs() { Console.print("{pair.first.name} {pair.second.name} {pair.value}") }
+
+  minutes.set(mill, zoo, [2.0])
+  clustering = minutes.cluster_by_nearest(group_count: 2)
+  for group in clustering.groups() {
+    Console.print("{group.key.name}: {group.members.map(stop => stop.name).join(" ")}")
+  }
+
   Console.print("the next line is {next_line(zoo)}")
 }
 END
@@ -53,5 +60,7 @@ out/main > printed
 diff - printed <<'END'
 asked about Zoo
 Pier Zoo [4, 1.5]
+Pier: Pier
+Mill: Mill Zoo
 the next line is 3
 END
