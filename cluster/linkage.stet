@@ -71,6 +71,8 @@ pub fn cluster_by_mean<K: Key + Ordered + Copy + Owned>(
   proof linked_at_first(map, run.history, :mean)
   while run.next_merge() is some(merge) {
     invariant run.began_with(map, limit, group_count, further_keys) and run.is_sound()
+
+    // The values are right before every merge, and not just at the end.
     invariant run.map.links_groups(map, run.history, :mean)
     decreases run.keys.size - run.history.size
 
@@ -155,6 +157,8 @@ fn PairMap.cluster_by_extreme(
   proof linked_at_first(self, run.history, extreme.linkage())
   while run.next_merge() is some(merge) {
     invariant run.began_with(self, limit, group_count, further_keys) and run.is_sound()
+
+    // The values are right before every merge, and not just at the end.
     invariant run.map.links_groups(self, run.history, extreme.linkage())
     decreases run.keys.size - run.history.size
 

@@ -89,14 +89,7 @@ fn destinations<K: Key + Copy + Owned, V>(merges: [Merge<K, V>]) -> Map<K, K> {
 
   // Going backward, the kept key's own destination is already known.
   var moved = Map<K, K>()
-  for at, merge in reverse merges {
-    invariant every key: K { (moved.get(key) else key) == group_after(merges[at..], key) }
-    invariant every key: K {
-      moved.has(key) == merges[at..].any(merge => merge.retired == key)
-    }
-
-    moved[merge.retired] = moved.get(merge.kept) else merge.kept
-  }
+  for merge in reverse merges { moved[merge.retired] = moved.get(merge.kept) else merge.kept }
 
   moved
 }

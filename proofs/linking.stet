@@ -88,15 +88,6 @@ proof fn pairs_only_groups<K: Key + Ordered + Copy + Owned, V: Ordered + Copy + 
   }
 
   claim run.map.retires(merge, run.keys, run.history)
-
-  prove every a: K, b: K {
-    if run.map.has(a, b) and a != merge.kept {
-      a != merge.retired and (before.has(a, b) or before.has(a, merge.retired))
-    }
-  } by {
-    prove run.map.has(b, a)
-    prove if b == merge.kept { before.has(b, a) or before.has(merge.retired, a) }
-  }
 }
 
 proof fn stays_linked<K: Key + Ordered + Copy + Owned, V: Ordered + Copy + Owned>(
@@ -193,9 +184,7 @@ proof fn links_stand<K: Key + Ordered + Copy + Owned, V: Ordered + Copy + Owned>
     linkage.allows(link, stored, merges, x, y)
   }
 
-  if x == merge.retired or y == merge.retired {
-    prove every a: K, b: K { stored.across(merges, x, y, a, b) is none }
-  } else if x != merge.kept and y != merge.kept {
+  if x != merge.retired and y != merge.retired and x != merge.kept and y != merge.kept {
     prove every a: K, b: K {
       identical(stored.across(merges, x, y, a, b), stored.across(earlier, x, y, a, b))
     }
@@ -231,6 +220,23 @@ proof fn links_pool<K: Key + Ordered + Copy + Owned, V: Ordered + Copy + Owned>(
       stored.across(earlier, merge.kept, third, a, b)
         else stored.across(earlier, merge.retired, third, a, b),
     )
+  }
+
+  // The three parts of `allows` are much quicker to prove one at a time.
+  prove every a: K, b: K {
+    if stored.across(merges, merge.kept, third, a, b) is some(value) {
+      merged is some(linked) and linkage.admits(linked, value)
+    }
+  }
+
+  if merged is some(linked) {
+    prove any a: K, b: K {
+      stored.across(merges, merge.kept, third, a, b) is some(value) and value <= linked
+    }
+
+    prove any a: K, b: K {
+      stored.across(merges, merge.kept, third, a, b) is some(value) and linked <= value
+    }
   }
 }
 

@@ -61,7 +61,6 @@ proof fn one_more_merge<K: Key, V>(earlier: [Merge<K, V>], merge: Merge<K, V>, k
   claim group_after(earlier + [merge], key) == group_after_one(merge, group_after(earlier, key))
 
   if earlier.size > 0 {
-    prove identical((earlier + [merge])[1..], earlier[1..] + [merge])
     one_more_merge(earlier[1..], merge, group_after_one(earlier[0], key))
   }
 }
@@ -76,8 +75,6 @@ proof fn starts_alone<K: Key, V>(keys: [K], group: K) {
 
 proof fn groups_are_apart<K: Key, V>(keys: [K], merges: [Merge<K, V>], a: K, b: K) {
   claim a == b or members_after(keys, merges, a) + members_after(keys, merges, b) <= keys.size
-
-  counts_overlap(keys, key => group_after(merges, key) == a, key => group_after(merges, key) == b)
 }
 
 proof fn members_add_up<K: Key, V>(
