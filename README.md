@@ -1,5 +1,5 @@
 # pairmap
-A map from unordered pairs of keys to values, for distances, compatibility ratings or shared expenses. It keeps each key's lowest-valued partner and the lowest pair overall current, and merges two keys under a rule that you supply.
+A map from unordered pairs of keys to values, for distances, compatibility ratings or shared expenses. It keeps each key's lowest-valued partner and the lowest pair overall current, merges two keys under a rule that you supply, and clusters a whole map in one call.
 
 Add it to a Stet project with `stet add PATH_TO_THIS_FOLDER local/pairmap`.
 
@@ -55,10 +55,57 @@ The rule is called as `rule(third, sides)`, once for each other key that's a par
 
 The two keys needn't be paired with each other, or be in the map at all. So to rename a key, merge it into a new one.
 
+### Clustering
+```stet
+import local/pairmap { PairMap, cluster_by_mean }
+
+fn main() {
+  var km = PairMap<Text, F64>.new()
+  km.set("London", "Paris", 340.0)
+  km.set("Berlin", "London", 930.0)
+  km.set("Berlin", "Paris", 880.0)
+  km.set("Lisbon", "Paris", 1450.0)
+
+  clustering = cluster_by_mean(edit km, limit: 1000.0, further_keys: ["Oslo"])
+  for group in clustering.groups() {
+    // Lisbon: Lisbon, then London: Berlin London Paris, then Oslo: Oslo
+    Console.print("{group.key}: {group.members.join(" ")}")
+  }
+}
+```
+
+Each key starts as a group of one. A run keeps merging the lowest pair. The group with more members keeps its key, and between equals the smaller key is kept. A group counts even when it has no pair left. The map ends up holding the values between the final groups and remembers nothing else, so a second run starts from groups of one.
+
+| Call | The value between two groups |
+|-|-|
+| `map.cluster_by_nearest()` | The lowest that was stored between their members when the run began. |
+| `map.cluster_by_farthest()` | The highest of those. |
+| `cluster_by_mean(edit map)` | The mean of those. It may be off by rounding, but never lies outside them. It's only for F64 values, which is why it isn't a method. |
+| `map.cluster_by_rule(rule)` | What `rule(third, sides, merging)` gives. It's called as a merge's rule is, and may give `none` or fail. `merging` has the value `between` the two merging groups, and the `kept_count`, `retired_count` and `third_count` of members before that merge. |
+
+The first three leave out missing pairs, and groups with no stored pair between them are unpaired. All four take these options, and stop when no pair is left.
+
+| Option | What it does |
+|-|-|
+| `limit` | Stops when the lowest pair is above it. A pair exactly at the limit is merged. |
+| `group_count` | Stops when there are no more groups than this. |
+| `further_keys` | Adds keys that may have no pair. Naming one twice, or one that's in the map, is harmless. |
+
+| The `Clustering` that's returned | What it gives | Time |
+|-|-|-|
+| `history` | Each `Merge { kept, retired, value, member_count }`, in order. The count is the new group's. | constant |
+| `groups()` | Each final `Group { key, members }`. Groups and members are in key order. | a sort |
+| `groups_after(count)` | The groups as they stood after that many merges. A number past the end gives the final groups. | a sort |
+| `group_of(key)` | The key of the group that a key ended in, or none if it wasn't in the run. | constant |
+
+With the first three, a merge only moves the pairs of the retired group, which at least doubles, so time grows roughly in step with the number of pairs. A 300 by 300 grid of neighbors and a hub with 200,000 partners each took under half a second, and all two million pairs of 2,000 keys took up to three seconds. A rule is asked about the partners of both groups at every merge, so on a hub it takes quadratic time. A run works on a copy of the map, and needs the memory for that.
+
 ### Refusals
 `set` and `merge` fail with `Refusal.same_key` if their two keys are equal, and with `Refusal.unordered_value` if a value is or holds a NaN, which has no place in an order. Infinities are fine, and 0.0 ties with -0.0. A call that fails changes nothing.
 
-If your rule fails with a `Refusal`, as it may if it changes a second map, `merge` passes that on, and it looks like one of `merge`'s own. To tell them apart, catch it in the rule.
+A clustering run fails with `Refusal.unordered_value` for a NaN limit, a NaN from its rule or a mean over both infinities, and passes on its rule's failure. However far it got, the map is then as it was.
+
+If your rule fails with a `Refusal`, as it may if it changes a second map, `merge` or the run passes that on, and it looks like one of their own. To tell them apart, catch it in the rule.
 
 ## What's proved
 - Both orders of a pair have the same value. `set` and `remove` change that pair and no other.
@@ -68,16 +115,21 @@ If your rule fails with a `Refusal`, as it may if it changes a second map, `merg
 - `set` succeeds exactly when its keys differ and its value has no NaN. `merge` succeeds exactly when its keys differ and the rule neither fails nor gives a NaN for any third key. A call that fails changes nothing.
 - `set` and `merge` themselves refuse with `same_key` exactly when the keys are equal. Otherwise they refuse with `unordered_value` exactly when there's a NaN, unless the rule fails.
 - `keys`, `partners` and `pairs` list everything that they should, once each and in the order given above, and nothing else. `key_count`, `partner_count` and `size` are the lengths of those lists, and `is_empty`, `has_key` and `has` agree with `get`.
+- A run's keys are the map's and the further ones. At every cut, each is in exactly one group, the groups are just those that the history's merges make, and both groups and members are in key order. `group_of` agrees with the last cut.
+- Each merge of a run joins two groups that stood then, keeps the right key and has the right member count. The step that chooses it returns the map's lowest pair and that pair's value.
+- A run makes no merge above its limit or once it's down to its number of groups, and only stops for one of those or because no pair is left.
+- Under a ready linkage, two groups are paired just if some pair was stored between their members, both before each merge and in the map that's left. By nearest and farthest, their value is the lowest and the highest of those pairs. By mean, it doesn't lie outside them.
+- A run that fails changes nothing, and a NaN limit is always refused. By nearest or farthest, nothing else is.
 - Every call ends, and none panics, short of storing more than 2^56 pairs.
 
 ### Where the proofs stop
-- **Types.** They're checked for these keys and values (proved.stet): Int and Int, Text and F64, `(Int, Text)` and Int, `List<Int>` and `List<F64>`, and a record of an Int and a Text with one of an F64 and an Int. Other types run the same code.
+- **Types.** They're checked for these keys and values (proved.stet): Int and Int, Text and F64, `(Int, Text)` and Int, `List<Int>` and `List<F64>`, and a record of an Int and a Text with one of an F64 and an Int. Other types run the same code. The mean is checked for Text and Int keys, and that it ends without a panic, for Text.
 - **Rules.** They're for rules that have no side effects, and that return or fail. A panic in your own rule is still a panic.
 - **`get`.** It has no claim of its own, since the others are worded in it. They say what it returns for a new map and after each change.
 - **Time and memory.** Nothing is proved about either, and a call can run out of memory.
 
 ### Checked at run time
-`stet add` says that the package has 10 unproved guards. That counts the checks which stay in the built code, such as on its internal indexes. For the types above, nine are proved never to fail, and the tenth is the limit of 2^56 pairs. For other types they're only checked as the program runs.
+`stet add` says that the package has 15 unproved guards and 3 loops that may not terminate. That counts the checks which stay in the built code, such as on its internal indexes. For the types above, the loops are proved to end, 14 of the guards are proved never to fail, and the last is the limit of 2^56 pairs. For other types they're only checked as the program runs.
 
 Those checks keep code under `must not panic` from changing a map or asking for a minimum. Write `must only panic explicitly` instead, or `claim never panics except [pairmap.one_more]` on your function.
 
@@ -85,6 +137,9 @@ If your program has claims of its own, its release proves the claims on the pack
 
 ### Only tested
 - That the rule is called once for each third key, in key order, that its own failure is the one that `merge` passes on, and that it can tell a side of 0.0 from one of -0.0.
+- That a run by mean gives the mean itself, and is refused only for a NaN limit or both infinities.
+- What a run tells its rule, that the map gets the rule's answers, and that the run fails just when the rule fails or gives a NaN. Each of its merges is a call of `merge`.
+- That `groups` is the last cut.
 - The refusals' messages.
 
-tests/model.tests compares every call with a plain list of pairs, over generated runs, for the five kinds of keys and values in tests/worlds.tests. Those runs include both zeros, infinities, NaNs and merges that are refused partway. tests/memory.tests checks that removed pairs give their memory back. test/scale.stet checks and times maps of millions of pairs, and test/importer.sh releases a program that adds the package.
+tests/model.tests compares every call with a plain list of pairs, over generated runs, for the five kinds of keys and values in tests/worlds.tests. Those runs include both zeros, infinities, NaNs and merges that are refused partway. tests/cluster_model.tests compares each linkage with a plain version, over generated maps and stops. tests/memory.tests checks that removed pairs give their memory back. test/scale.stet checks and times maps of millions of pairs and runs on that hub and grid, and test/importer.sh releases a program that adds the package.

@@ -2,7 +2,8 @@
 //
 // It keeps each key's lowest-valued partner and the lowest pair overall current, with ties settled
 // by key order, and merges two keys under a rule that the caller supplies. Finding either minimum
-// takes constant time, and changing a pair takes logarithmic time.
+// takes constant time, and changing a pair takes logarithmic time. It can also cluster all its keys
+// in one call, which cluster/linkage.stet describes.
 
 pub module
 
