@@ -123,7 +123,7 @@ If your rule fails with a `Refusal`, as it may if it changes a second map, `merg
 - Every call ends, and none panics, short of storing more than 2^56 pairs.
 
 ### Where the proofs stop
-- **Types.** They're checked for these keys and values (proved.stet): Int and Int, Text and F64, `(Int, Text)` and Int, `List<Int>` and `List<F64>`, and a record of an Int and a Text with one of an F64 and an Int. Other types run the same code. The mean is checked for Text and Int keys, and that it ends without a panic, for Text.
+- **Types.** They're checked for these keys and values (proved.stet): Int and Int, Text and F64, `(Int, Text)` and Int, `List<Int>` and `List<F64>`, and a record of an Int and a Text with one of an F64 and an Int. Other types run the same code. The mean is checked for Text keys.
 - **Rules.** They're for rules that have no side effects, and that return or fail. A panic in your own rule is still a panic.
 - **`get`.** It has no claim of its own, since the others are worded in it. They say what it returns for a new map and after each change.
 - **Time and memory.** Nothing is proved about either, and a call can run out of memory.
