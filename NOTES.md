@@ -1,7 +1,7 @@
 # Notes
 
 ## Open questions about the spec
-- **What is a cut after a negative number of merges?** Taken as the groups before any merge, just as a number past the end gives the final ones. Refusing it would need a new refusal, or a panic.
+- **What does scaling do when a product would be NaN,** as for an infinity times 0, or 0 times an infinite factor? The ticket says that each value becomes its product, but a map that held a NaN would have no true minimum (rules 2 and 3). So the whole call is refused as a NaN value is, and the map is as it was.
 
 ## What must always hold
 1. I reach the same single entry whichever way round I name a pair.
@@ -20,10 +20,15 @@
 14. Under a ready linkage, the value between two groups is the lowest, highest or mean of the pairs stored between their members. A mean may be off by rounding, but never lies outside those values.
 15. A run is refused only for a NaN limit, a NaN from my rule or a mean over both infinities, or if my rule fails. However far it got, the map is then as it was.
 16. With a ready linkage, a run's time grows roughly in step with the number of pairs.
+17. After scaling, each pair's value is its old value times the factor, rounded as that one multiplication is.
+18. Scaling adds no pair and loses none.
+19. Scaling is refused only if the factor is a NaN, even on an empty map, or if some product would be.
+20. Scaling's time grows in step with the number of pairs.
 
 ## Other rules
 - Equal keys are refused first, before the value is looked at or the rule is called.
 - A merge stops at its rule's first failure, but only looks for NaNs once it has every answer. So if a rule does both, the caller gets the rule's failure.
 - A run refuses a NaN limit before anything else, so its rule isn't called.
 - A run that's asked for no groups, or a negative number, goes on until its limit or its last pair.
+- A cut after a negative number of merges gives the starting groups.
 - Where 0.0 and -0.0 tie for the nearest or farthest, the kept group's value stands.
