@@ -105,6 +105,14 @@ pub fn Ranking.remove(edit self, key: K) -> V? {
   removed
 }
 
+// Gives every entry a new value, in linear time. None of them may be or hold a NaN.
+pub fn Ranking.replace_values(edit self, new_value: pure fn(K, V) -> V) {
+  for key, edit value in @entries { value = new_value(key, value) }
+
+  // Any match may now go the other way, so they're all played again, from the first round on.
+  for at in reverse 0..@winners.size { @winners[at] = play(@winners, @entries, at) }
+}
+
 // Replays the matches from `start` up, after the entry at `changed` has joined, left or changed.
 fn replay<K: Key + Ordered, V: Ordered>(
   edit winners: List<Int>,

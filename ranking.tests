@@ -45,3 +45,21 @@ test "it agrees with a search of a plain Map as it grows and empties" (seed: u16
     expect_agreement(ranking, model)
   }
 }
+
+test "it ranks its entries afresh when all their values are replaced" (seed: u16) {
+  var rng = random.new(seed), ranking = Ranking<Int, Int>.new(), model = Map<Int, Int>()
+  for _ in 0..rng.below(150) {
+    (key, value) = (rng.below(100), rng.below(30))
+    expect ranking.set(key, value) == model.put(key, value)
+  }
+
+  ranking.replace_values((key, value) => (key - 7 * value).floor_mod(20))
+  model = Map.of_pairs(model.map((key, value) => (key, (key - 7 * value).floor_mod(20))))
+  expect_agreement(ranking, model)
+
+  while ranking.least_key() is some(least) {
+    key = copy least
+    expect ranking.remove(key) == model.swap_remove(key)
+    expect_agreement(ranking, model)
+  }
+}
