@@ -293,6 +293,18 @@ pub fn PairMap.remove_key(edit self, key: K) -> ignorable Size {
   partners.size
 }
 
+// Multiplies every value by the factor. It's refused, and changes nothing, if the factor is a NaN
+// or a product would be, as zero times an infinity is. This isn't a method, since a method can't be
+// for just one type of value.
+pub fn scale<K: Key + Ordered + Copy + Owned>(edit map: PairMap<K, F64>, factor: F64)
+    fails Refusal {
+  if not is_ordered(factor) { fail :unordered_value }
+  if map.rows.any_value(value => not is_ordered(value * factor)) { fail :unordered_value }
+
+  // The old order can't be kept: a negative factor reverses it, and rounding can make values tie.
+  map.rows.replace_values(value => value * factor)
+}
+
 // Merges `retired` into `kept`, and returns the value that was between the two, if any.
 //
 // The rule is called once for each third key that's a partner of either, in key order. It returns

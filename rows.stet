@@ -28,6 +28,10 @@ pub fn Rows.get(self, row: K, column: K) -> read V? {
   (try @by_key.get(row)).entries.get(column)
 }
 
+pub fn Rows.any_value(self, matches: pure fn(V) -> Bool) -> Bool {
+  @by_key.any((_, ranking) => ranking.entries.any((_, value) => matches(value)))
+}
+
 // Returns the value that was replaced, if there was one.
 pub fn Rows.set(edit self, row: K, column: K, take value: V) -> V? {
   require value == value
@@ -88,6 +92,16 @@ pub fn Rows.remove_row(edit self, row: K) -> Map<K, V> {
   free_spare_room(edit @by_key, edit @peak)
   _ = @minimums.remove(row)
   ranking.entries
+}
+
+// Gives every cell a new value, in linear time. None of them may be or hold a NaN.
+pub fn Rows.replace_values(edit self, new_value: pure fn(V) -> V) {
+  for _, edit ranking in @by_key { ranking.replace_values((_, value) => new_value(value)) }
+
+  // A row's least value may now be in another column.
+  @minimums.replace_values((row, _) => {
+    @by_key[row].least_value() else panic("a row is only kept while it has a value")
+  })
 }
 
 fn free_spare_room<K: Key, Row>(edit by_key: Map<K, Row>, edit peak: Peak) {
