@@ -1,4 +1,5 @@
 import pairmap { Pair, PairMap, Partner, scale }
+import random
 import ./samples { cities, listed, map_of, merges }
 
 const infinity = F64.infinity()
@@ -97,4 +98,91 @@ test "values that scaling makes equal are ranked by their keys" {
 
   scale(edit map, factor)
   expect map.best_partner("a")?.key == "b" and map.lowest_pair()?.second == "b"
+}
+
+// Generated floats seldom tie or meet a zero with an infinity, so most numbers come from this list.
+const edges: List<F64> = [
+  0.0,
+  5e-324,
+  1e-200,
+  0.75,
+  1.0,
+  1.5 + 2.0 * F64.epsilon(),
+  1.5 + 3.0 * F64.epsilon(),
+  3.0,
+  1e200,
+  F64.max_value(),
+  infinity,
+]
+
+const key_count = 12
+
+type KeyCode = Int where 0 <= it < key_count
+type EdgeCode = Int where 0 <= it < 11
+type Number = edge(EdgeCode) | negated_edge(EdgeCode) | other(F64)
+type Step = set(KeyCode, KeyCode, Number) | remove_key(KeyCode) | scale(Number)
+
+fn Number.value(self) -> F64 {
+  match self {
+    :edge(at) => edges[at]
+    :negated_edge(at) => -edges[at]
+    :other(value) => value
+  }
+}
+
+// The loop that `scale` replaces.
+fn scaled_by_loop(map: PairMap<Int, F64>, factor: F64) -> PairMap<Int, F64> {
+  var scaled = PairMap<Int, F64>.new()
+  for pair in map.pairs() { scaled.set(pair.first, pair.second, pair.value * factor) }
+
+  scaled
+}
+
+// Values are compared by their bits, since `==` can't tell 0.0 from -0.0.
+fn expect_same(map: PairMap<Int, F64>, model: PairMap<Int, F64>) {
+  expect map.size == model.size and map.keys() == model.keys()
+  expect map.lowest_pair() == model.lowest_pair()
+  for a in 0..key_count {
+    expect map.best_partner(a) == model.best_partner(a)
+    for b in 0..key_count { expect map.get(a, b)?.bits() == model.get(a, b)?.bits() }
+  }
+}
+
+fn take_step(edit map: PairMap<Int, F64>, edit model: PairMap<Int, F64>, step: Step) {
+  match step {
+    :set(a, b, number) => if a != b and not number.value().is_nan() {
+      expect map.set(a, b, number.value()) == model.set(a, b, number.value())
+    }
+    :remove_key(key) => expect map.remove_key(key) == model.remove_key(key)
+    :scale(number) => {
+      factor = number.value()
+      if factor.is_nan() or model.pairs().any(pair => (pair.value * factor).is_nan()) {
+        expect scale(edit map, factor) fails :unordered_value
+      } else {
+        scale(edit map, factor)
+        model = scaled_by_loop(model, factor)
+      }
+    }
+  }
+
+  expect_same(map, model)
+}
+
+test "scaling agrees with storing each product" (steps: List<Step>, seed: u16) {
+  // Generated lists are short, so they seldom fill a row by themselves.
+  var rng = random.new(seed)
+  filling: List<Step> = List.filled_by(rng.below(80), _ => {
+    at = rng.below(edges.size)
+    number: Number = if rng.below(2) == 0 { :edge(at) } else { :negated_edge(at) }
+    :set(rng.below(key_count), rng.below(key_count), number)
+  })
+
+  var map = PairMap<Int, F64>.new(), model = PairMap<Int, F64>.new()
+  for step in filling + steps { take_step(edit map, edit model, step) }
+
+  // Taking the lowest pair each time brings any stale ranking to light.
+  while model.lowest_pair() is some(pair) {
+    expect map.remove(pair.first, pair.second) == model.remove(pair.first, pair.second)
+    expect_same(map, model)
+  }
 }
