@@ -1,6 +1,6 @@
 // Runs large maps, checks their answers and prints how long each job took.
 
-import pairmap { Clustering, Merge, PairMap, cluster_by_mean }
+import pairmap { Clustering, Merge, Pair, PairMap, Partner, cluster_by_mean, scale }
 import random
 
 // Merging the lowest pair under the minimum rule finds a minimum spanning tree. For points on a
@@ -104,10 +104,47 @@ fn cluster_grid(side: Size, value_count: Size) {
   }
 }
 
-fn timed<E>(job: Str, run: fn() fails E) fails E {
+fn scale_all_pairs() {
+  var map = PairMap<Int, F64>.new()
+  for a in 0..2000 {
+    for b in a + 1..2000 { map.set(a, b, F64(2000 * a + b)) }
+  }
+
+  var looped = copy map
+  by_loop = timed("double all the pairs of 2000 keys in a loop", () => {
+    for pair in looped.pairs() { looped.set(pair.first, pair.second, pair.value * 2.0) }
+  })
+
+  by_call = timed("scale them by 2", () => scale(edit map, 2.0))
+  if by_call > by_loop / 2 { panic("scaling should take under half of the loop's time") }
+
+  if map.size != 1_999_000
+      or map.lowest_pair() != Pair { first: 0, second: 1, value: 2.0 }
+      or map.best_partner(1999) != Partner { key: 0, value: 3998.0 }
+      or map.get(1998, 1999) != 7_995_998.0
+      or map.pairs() != looped.pairs() {
+    panic("every value should be doubled")
+  }
+}
+
+// Here there are as many keys as pairs, and the factor reverses their order.
+fn scale_hub(count: Size) {
+  var map = PairMap<Int, F64>.new()
+  for key in 1..=count { map.set(0, key, F64(key)) }
+
+  took = timed("scale a hub with {count} partners by -1", () => scale(edit map, -1.0))
+  if took > 10s { panic("that should take well under ten seconds") }
+  if map.lowest_pair() != Pair<Int, F64> { first: 0, second: count, value: -F64(count) } {
+    panic("the highest pair should now be the lowest")
+  }
+}
+
+fn timed<E>(job: Str, run: fn() fails E) -> ignorable Duration fails E {
   start = Clock.monotonic()
   run()
-  Console.print("{job}: {(Clock.monotonic() - start).ms()} ms")
+  took = Clock.monotonic() - start
+  Console.print("{job}: {took.ms()} ms")
+  took
 }
 
 fn main() {
@@ -116,4 +153,6 @@ fn main() {
   cluster_hub(200_000)
   cluster_grid(300, value_count: 1)
   cluster_grid(300, value_count: 1_000_000)
+  scale_all_pairs()
+  scale_hub(1_000_000)
 }
