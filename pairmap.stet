@@ -298,6 +298,22 @@ pub fn PairMap.remove_key(edit self, key: K) -> ignorable Size {
 // for just one type of value.
 pub fn scale<K: Key + Ordered + Copy + Owned>(edit map: PairMap<K, F64>, factor: F64)
     fails Refusal {
+  spec makes_nan = factor.is_nan() or any a: K, b: K {
+    (old map).get(a, b) is some(value) and (value * factor).is_nan()
+  }
+
+  claim fails == makes_nan
+  claim (fails :unordered_value) == makes_nan
+  claim if fails { identical(map, old map) }
+  claim if succeeds {
+    every a: K, b: K {
+      if (old map).get(a, b) is some(value) { identical(map.get(a, b), some(value * factor)) }
+    }
+  }
+
+  claim every a: K, b: K { map.has(a, b) == (old map).has(a, b) }
+  claim map.size == old map.size
+
   if not is_ordered(factor) { fail :unordered_value }
   if map.rows.any_value(value => not is_ordered(value * factor)) { fail :unordered_value }
 

@@ -1,7 +1,7 @@
 // This file is only here for its proofs, and the package's users can't import it. A generic claim
 // is proved for the types and rules that something passes, so these functions pass them.
 
-import ./pairmap { Clustering, Merging, PairMap, Sides, cluster_by_mean }
+import ./pairmap { Clustering, Merging, PairMap, Sides, cluster_by_mean, scale }
 
 pub fn with_whole_numbers(edit map: PairMap<Int, Int>, call: Call<Int, Int>) {
   make(edit map, call)
@@ -96,6 +96,25 @@ pub fn with_names_by_mean(edit map: PairMap<Text, F64>, job: Job<Text, F64>) {
   claim terminates
 
   read_all(cluster_by_mean(edit map, job.limit, job.group_count, job.further_keys), job)
+}
+
+// Scaling is only for floats too, so it gets a map of them for each kind of key.
+pub fn scale_with_each_key(
+  edit by_number: PairMap<Int, F64>,
+  edit by_name: PairMap<Text, F64>,
+  edit by_tuple: PairMap<(Int, Text), F64>,
+  edit by_list: PairMap<List<Int>, F64>,
+  edit by_record: PairMap<Seat, F64>,
+  factor: F64,
+) {
+  claim never panics
+  claim terminates
+
+  scale(edit by_number, factor)
+  scale(edit by_name, factor)
+  scale(edit by_tuple, factor)
+  scale(edit by_list, factor)
+  scale(edit by_record, factor)
 }
 
 fn read_all<K: Key + Ordered + Copy + Owned, V: Ordered + Copy + Owned>(

@@ -105,12 +105,25 @@ pub fn Ranking.remove(edit self, key: K) -> V? {
   removed
 }
 
-// Gives every entry a new value, in linear time. None of them may be or hold a NaN.
-pub fn Ranking.replace_values(edit self, new_value: pure fn(K, V) -> V) {
-  for key, edit value in @entries { value = new_value(key, value) }
+// Gives each entry the value that's at its position in the list, in linear time.
+pub fn Ranking.replace_values(edit self, values: [V]) {
+  require values.size == @entries.size
+  proved require every value in values { value == value }
+  claim never panics
+  claim @entries.size == old @entries.size
+  claim every at in 0..@entries.size {
+    @entries.key_at(at) == (old @entries).key_at(at)
+      and identical(@entries.value_at(at), values[at])
+  }
+
+  for at, value in values { @entries.value_at(at) = value }
 
   // Any match may now go the other way, so they're all played again, from the first round on.
-  for at in reverse 0..@winners.size { @winners[at] = play(@winners, @entries, at) }
+  for at in reverse 0..@winners.size {
+    invariant every top in at..@winners.size { wins(@entries, @winners.size, top, @winners[top]) }
+
+    @winners[at] = play(@winners, @entries, at)
+  }
 }
 
 // Replays the matches from `start` up, after the entry at `changed` has joined, left or changed.

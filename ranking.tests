@@ -53,7 +53,7 @@ test "it ranks its entries afresh when all their values are replaced" (seed: u16
     expect ranking.set(key, value) == model.put(key, value)
   }
 
-  ranking.replace_values((key, value) => (key - 7 * value).floor_mod(20))
+  ranking.replace_values(ranking.entries.map((key, value) => (key - 7 * value).floor_mod(20)))
   model = Map.of_pairs(model.map((key, value) => (key, (key - 7 * value).floor_mod(20))))
   expect_agreement(ranking, model)
 

@@ -29,6 +29,8 @@ pub fn Rows.get(self, row: K, column: K) -> read V? {
 }
 
 pub fn Rows.any_value(self, matches: pure fn(V) -> Bool) -> Bool {
+  claim result == any r: K, c: K { @get(r, c) is some(value) and matches(value) }
+
   @by_key.any((_, ranking) => ranking.entries.any((_, value) => matches(value)))
 }
 
@@ -96,12 +98,75 @@ pub fn Rows.remove_row(edit self, row: K) -> Map<K, V> {
 
 // Gives every cell a new value, in linear time. None of them may be or hold a NaN.
 pub fn Rows.replace_values(edit self, new_value: pure fn(V) -> V) {
-  for _, edit ranking in @by_key { ranking.replace_values((_, value) => new_value(value)) }
+  proved require every r: K, c: K {
+    if @get(r, c) is some(value) { new_value(value) == new_value(value) }
+  }
+
+  claim never panics
+  claim every r: K, c: K {
+    if (old self).get(r, c) is some(value) {
+      identical(@get(r, c), some(new_value(value)))
+    } else {
+      @get(r, c) is none
+    }
+  }
+
+  claim @cell_count() == (old self).cell_count()
+
+  prove every at in 0..@by_key.size {
+    every _, value in @by_key.value_at(at).entries { new_value(value) == new_value(value) }
+  }
+
+  for at in 0..@by_key.size {
+    invariant @by_key.size == old @by_key.size
+    invariant @cell_count() == (old self).cell_count()
+    invariant every i in 0..@by_key.size { @by_key.key_at(i) == (old @by_key).key_at(i) }
+    invariant every i in at..@by_key.size {
+      identical(@by_key.value_at(i), (old @by_key).value_at(i))
+    }
+
+    invariant every i in 0..at {
+      is_replaced((old @by_key).value_at(i), @by_key.value_at(i), new_value)
+    }
+
+    replace_in_row(edit @by_key.value_at(at), new_value)
+  }
+
+  prove every row: K { @by_key.position(row) == (old @by_key).position(row) }
+  prove every _, ranking in @by_key { ranking.entries.size > 0 }
 
   // A row's least value may now be in another column.
-  @minimums.replace_values((row, _) => {
-    @by_key[row].least_value() else panic("a row is only kept while it has a value")
+  least_values = @minimums.entries.map((row, _) => {
+    copy (@by_key[row].least_value() else panic("a row is only kept while it has a value"))
   })
+
+  @minimums.replace_values(least_values)
+}
+
+fn replace_in_row<K: Key + Ordered + Copy + Owned, V: Ordered + Copy + Owned>(
+  edit ranking: Ranking<K, V>,
+  new_value: pure fn(V) -> V,
+) {
+  proved require every _, value in ranking.entries { new_value(value) == new_value(value) }
+  claim never panics
+  claim is_replaced(old ranking, ranking, new_value)
+
+  ranking.replace_values(ranking.entries.map((_, value) => new_value(value)))
+}
+
+// For claims: the two rows have the same columns, and each value in the second is the new one.
+spec fn is_replaced<K: Key + Ordered + Copy + Owned, V: Ordered + Copy + Owned>(
+  before: Ranking<K, V>,
+  after: Ranking<K, V>,
+  new_value: pure fn(V) -> V,
+) -> Bool {
+  after.entries.size == before.entries.size and every column: K {
+    if before.entries.get(column) is some(value) {
+      identical(after.entries.get(column), some(new_value(value)))
+    } else {
+      not after.entries.has(column)
+    }
+  }
 }
 
 fn free_spare_room<K: Key, Row>(edit by_key: Map<K, Row>, edit peak: Peak) {
