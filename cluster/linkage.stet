@@ -70,6 +70,7 @@ pub fn cluster_by_mean<K: Key + Ordered + Copy + Owned>(
   var run = Run.new(map, limit, group_count, further_keys), tallies = Tallies<K> { by_pair: Map() }
   proof linked_at_first(map, run.history, :mean)
   while run.next_merge() is some(merge) {
+    // The run still describes the map and the options that it began with.
     invariant run.began_with(map, limit, group_count, further_keys) and run.is_sound()
 
     // The values are right before every merge, and not just at the end.
