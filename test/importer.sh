@@ -13,7 +13,7 @@ cd "$program"
 stet new . tool empty
 stet add "$package" local/pairmap
 cat > src/main.stet <<'END'
-import local/pairmap { PairMap }
+import local/pairmap { PairMap, scale }
 
 data Stop { line: u8, name: Text }
 Stop is Ordered
@@ -29,6 +29,12 @@ fn link(edit minutes: PairMap<Stop, List<F64>>, a: Stop, b: Stop, times: List<F6
   claim never panics except [pairmap.one_more]
 
   minutes.set(a, b, times)
+}
+
+fn raise(edit fares: PairMap<Stop, F64>) {
+  claim never panics
+
+  scale(edit fares, 1.5)
 }
 
 fn main() {
@@ -51,6 +57,12 @@ fn main() {
     Console.print("{group.key.name}: {group.members.map(stop => stop.name).join(" ")}")
   }
 
+  var fares = PairMap<Stop, F64>.new()
+  fares.set(pier, mill, 2.0)
+  fares.set(mill, zoo, 3.0)
+  raise(edit fares)
+  for fare in fares.partners(mill) { Console.print("Mill to {fare.key.name} costs {fare.value}") }
+
   Console.print("the next line is {next_line(zoo)}")
 }
 END
@@ -62,5 +74,7 @@ asked about Zoo
 Pier Zoo [4, 1.5]
 Pier: Pier
 Mill: Mill Zoo
+Mill to Pier costs 3
+Mill to Zoo costs 4.5
 the next line is 3
 END
