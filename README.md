@@ -40,6 +40,7 @@ Keys and values can be of any types that have `<`: numbers, text, tuples, lists,
 | `remove(a, b)` | Removes a pair, and returns its value, if any. | log |
 | `remove_key(key)` | Removes all of a key's pairs, and returns how many there were. | log for each pair |
 | `merge(kept, retired, rule)` | Merges two keys, and returns the value between them, if any. | log for each of their pairs |
+| `scale(edit map, factor)` | Multiplies every value by the factor. It's only for F64 values, which is why it isn't a method. | constant for each pair |
 | `best_partner(key)` | Returns the lowest `Partner { key, value }`, if any. A tie goes to the smaller key. | constant |
 | `lowest_pair()` | Returns the lowest `Pair { first, second, value }`, if any, with `first < second`. A tie goes to the smaller `first`, and then the smaller `second`. | constant |
 | `partners(key)`, `pairs()` | Lists those from the lowest up, with ties in the same order. | a sort |
@@ -54,6 +55,11 @@ Memory is in proportion to the pairs that the map holds now, however many it has
 The rule is called as `rule(third, sides)`, once for each other key that's a partner of either, in key order. `sides` is `:both(kept, retired)`, `:only_kept(value)` or `:only_retired(value)`. The rule returns the kept key's new value toward `third`, or `none` to leave them unpaired. It may also fail, and `merge` passes that failure on.
 
 The two keys needn't be paired with each other, or be in the map at all. So to rename a key, merge it into a new one.
+
+### Scaling
+Import `scale` beside `PairMap`, and `scale(edit km, 1000.0)` turns kilometers into meters. Each value becomes its product with the factor, rounded as that one multiplication is. Values that you store later, and clustering results that you already have, aren't affected.
+
+The factor may be negative, zero or infinite. Best partners and the lowest pair follow the new values, and values that have become equal tie like any others. Scaling all two million pairs of 2,000 keys took about 30 ms, where listing them and storing each again took about 500 ms.
 
 ### Clustering
 ```stet
@@ -103,6 +109,8 @@ With the first three, a merge only moves the pairs of the retired group, which a
 ### Refusals
 `set` and `merge` fail with `Refusal.same_key` if their two keys are equal, and with `Refusal.unordered_value` if a value is or holds a NaN, which has no place in an order. Infinities are fine, and 0.0 ties with -0.0. A call that fails changes nothing.
 
+`scale` fails with `Refusal.unordered_value` for a NaN factor, even on an empty map, and if any product would be a NaN, as zero times an infinity is. No value is then scaled.
+
 A clustering run fails with `Refusal.unordered_value` for a NaN limit, a NaN from its rule or a mean over both infinities, and passes on its rule's failure. However far it got, the map is then as it was.
 
 If your rule fails with a `Refusal`, as it may if it changes a second map, `merge` or the run passes that on, and it looks like one of their own. To tell them apart, catch it in the rule.
@@ -115,6 +123,7 @@ If your rule fails with a `Refusal`, as it may if it changes a second map, `merg
 - `set` succeeds exactly when its keys differ and its value has no NaN. `merge` succeeds exactly when its keys differ and the rule neither fails nor gives a NaN for any third key. A call that fails changes nothing.
 - `set` and `merge` themselves refuse with `same_key` exactly when the keys are equal. Otherwise they refuse with `unordered_value` exactly when there's a NaN, unless the rule fails.
 - `keys`, `partners` and `pairs` list everything that they should, once each and in the order given above, and nothing else. `key_count`, `partner_count` and `size` are the lengths of those lists, and `is_empty`, `has_key` and `has` agree with `get`.
+- After `scale`, each pair's value is its old value times the factor, and no pair is added or lost. It's refused exactly when the factor or some product is a NaN, and then changes nothing.
 - A run's keys are the map's and the further ones. At every cut, each is in exactly one group, the groups are just those that the history's merges make, and both groups and members are in key order. `group_of` agrees with the last cut.
 - Each merge of a run joins two groups that stood then, keeps the right key and has the right member count. The step that chooses it returns the map's lowest pair and that pair's value.
 - A run makes no merge above its limit or once it's down to its number of groups, and only stops for one of those or because no pair is left.
@@ -123,13 +132,13 @@ If your rule fails with a `Refusal`, as it may if it changes a second map, `merg
 - Every call ends, and none panics, short of storing more than 2^56 pairs.
 
 ### Where the proofs stop
-- **Types.** They're checked for these keys and values (proved.stet): Int and Int, Text and F64, `(Int, Text)` and Int, `List<Int>` and `List<F64>`, and a record of an Int and a Text with one of an F64 and an Int. Other types run the same code. The mean is checked for Text keys.
+- **Types.** They're checked for these keys and values (proved.stet): Int and Int, Text and F64, `(Int, Text)` and Int, `List<Int>` and `List<F64>`, and a record of an Int and a Text with one of an F64 and an Int. Other types run the same code. The mean is checked for Text keys, and `scale` for all five kinds of key, with F64 values.
 - **Rules.** They're for rules that have no side effects, and that return or fail. A panic in your own rule is still a panic.
 - **`get`.** It has no claim of its own, since the others are worded in it. They say what it returns for a new map and after each change.
 - **Time and memory.** Nothing is proved about either, and a call can run out of memory.
 
 ### Checked at run time
-`stet add` says that the package has 15 unproved guards and 3 loops that may not terminate. That counts the checks which stay in the built code, such as on its internal indexes. For the types above, the loops are proved to end, 14 of the guards are proved never to fail, and the last is the limit of 2^56 pairs. For other types they're only checked as the program runs.
+`stet add` says that the package has 1 call of `panic`, 16 unproved guards and 3 loops that may not terminate. That counts the checks which stay in the built code, such as on its internal indexes. For the types above, the loops are proved to end, the `panic` is proved never to be reached, 15 of the guards are proved never to fail, and the last is the limit of 2^56 pairs. For other types they're only checked as the program runs.
 
 Those checks keep code under `must not panic` from changing a map or asking for a minimum. Write `must only panic explicitly` instead, or `claim never panics except [pairmap.one_more]` on your function.
 
@@ -142,4 +151,4 @@ If your program has claims of its own, its release proves the claims on the pack
 - That `groups` is the last cut.
 - The refusals' messages.
 
-tests/model.tests compares every call with a plain list of pairs, over generated runs, for the five kinds of keys and values in tests/worlds.tests. Those runs include both zeros, infinities, NaNs and merges that are refused partway. tests/cluster_model.tests compares each linkage with a plain version, over generated maps and stops. tests/memory.tests checks that removed pairs give their memory back. test/scale.stet checks and times maps of millions of pairs and runs on that hub and grid, and test/importer.sh releases a program that adds the package.
+tests/model.tests compares every call with a plain list of pairs, over generated runs, for the five kinds of keys and values in tests/worlds.tests. Those runs include both zeros, infinities, NaNs and merges that are refused partway. tests/cluster_model.tests compares each linkage with a plain version, over generated maps and stops. tests/scaling.tests compares `scale` with storing each product, over generated runs. tests/memory.tests checks that removed pairs give their memory back. test/scale.stet checks and times maps of millions of pairs and runs on that hub and grid, and test/importer.sh releases a program that adds the package.
