@@ -124,31 +124,33 @@ If your rule fails with a `Refusal`, as it may if it changes a second map, `merg
 - `set` and `merge` themselves refuse with `same_key` exactly when the keys are equal. Otherwise they refuse with `unordered_value` exactly when there's a NaN, unless the rule fails.
 - `keys`, `partners` and `pairs` list everything that they should, once each and in the order given above, and nothing else. `key_count`, `partner_count` and `size` are the lengths of those lists, and `is_empty`, `has_key` and `has` agree with `get`.
 - After `scale`, each pair's value is its old value times the factor, and no pair is added or lost. It's refused exactly when the factor or some product is a NaN, and then changes nothing.
-- A run's keys are the map's and the further ones. At every cut, each is in exactly one group, the groups are just those that the history's merges make, and both groups and members are in key order. `group_of` agrees with the last cut.
-- Each merge of a run joins two groups that stood then, keeps the right key and has the right member count. The step that chooses it returns the map's lowest pair and that pair's value.
-- A run makes no merge above its limit or once it's down to its number of groups, and only stops for one of those or because no pair is left.
-- Under a ready linkage, two groups are paired just if some pair was stored between their members, both before each merge and in the map that's left. By nearest and farthest, their value is the lowest and the highest of those pairs. By mean, it doesn't lie outside them.
-- A run that fails changes nothing, and a NaN limit is always refused. By nearest or farthest, nothing else is.
+- A clustering run covers the map's keys and `further_keys`. For any count, `groups_after` puts each key in exactly one group, the one that those merges leave it in, and lists groups and members in key order. `group_of` gives each key's final group.
+- Each merge in a run's history joins two groups that existed at that point, keeps the right key and has the right member count.
+- A run picks the lowest pair for each merge. This is only partly proved: see "A run's history" below.
+- No merge in the history has a value above `limit`, or comes after the run is down to `group_count` groups. A run only stops at one of those two, or when no pair is left.
+- By nearest, farthest or mean, two groups are paired exactly when some pair was stored between their members. Their value is the lowest of those pairs by nearest, the highest by farthest, and within their range by mean. That holds before each merge, and in the map that's left.
+- A run that fails changes nothing, and a NaN limit is always refused. By nearest or farthest, nothing else is refused.
 - Every call ends, and none panics, short of storing more than 2^56 pairs.
 
 ### Where the proofs stop
-- **Types.** They're checked for these keys and values (proved.stet): Int and Int, Text and F64, `(Int, Text)` and Int, `List<Int>` and `List<F64>`, and a record of an Int and a Text with one of an F64 and an Int. Other types run the same code. The mean is checked for Text keys, and `scale` for all five kinds of key, with F64 values.
-- **Rules.** They're for rules that have no side effects, and that return or fail. A panic in your own rule is still a panic.
-- **`get`.** It has no claim of its own, since the others are worded in it. They say what it returns for a new map and after each change.
+- **Types.** The proofs are for these keys and values (proved.stet): Int and Int, Text and F64, `(Int, Text)` and Int, `List<Int>` and `List<F64>`, and a record of an Int and a Text with one of an F64 and an Int. `cluster_by_mean` is proved for Text keys, and `scale` for all five kinds of key. Other types run the same code, but the list above isn't proved for them.
+- **Your rules.** The proofs are for rules that have no side effects, and that return or fail. A panic in your own rule is still a panic.
+- **A run's history.** The step that picks the next merge is proved to give the lowest pair and its value. That a run then merges that pair and records that value is only tested. The proof about `limit` goes by the recorded values.
+- **`get`.** It has no proof of its own. The other proofs say what it returns for a new map and after each change.
 - **Time and memory.** Nothing is proved about either, and a call can run out of memory.
 
 ### Checked at run time
-`stet add` says that the package has 1 call of `panic`, 16 unproved guards and 3 loops that may not terminate. That counts the checks which stay in the built code, such as on its internal indexes. For the types above, the loops are proved to end, the `panic` is proved never to be reached, 15 of the guards are proved never to fail, and the last is the limit of 2^56 pairs. For other types they're only checked as the program runs.
+`stet add` says that the package has 1 call of `panic`, 16 unproved guards and 3 loops that may not terminate. That counts the checks which stay in the built code, such as on its internal indexes. For the types above, the loops are proved to end, the `panic` is proved never to be reached, 15 of the guards are proved never to fail, and the last is the limit of 2^56 pairs. For other types, none of that is proved, and a check that failed would panic.
 
 Those checks keep code under `must not panic` from changing a map or asking for a minimum. Write `must only panic explicitly` instead, or `claim never panics except [pairmap.one_more]` on your function.
 
-If your program has claims of its own, its release proves the claims on the package's types again, for your keys and values. That takes about ten seconds the first time.
+If your program has claims of its own, its release also proves that the map's internal indexes stay consistent for your keys and values. It doesn't prove the list above for them. The first release took from ten seconds to a minute.
 
 ### Only tested
 - That the rule is called once for each third key, in key order, that its own failure is the one that `merge` passes on, and that it can tell a side of 0.0 from one of -0.0.
 - That a run by mean gives the mean itself, and is refused only for a NaN limit or both infinities.
 - What a run tells its rule, that the map gets the rule's answers, and that the run fails just when the rule fails or gives a NaN. Each of its merges is a call of `merge`.
-- That `groups` is the last cut.
+- That `groups` gives the groups after the last merge.
 - The refusals' messages.
 
 tests/model.tests compares every call with a plain list of pairs, over generated runs, for the five kinds of keys and values in tests/worlds.tests. Those runs include both zeros, infinities, NaNs and merges that are refused partway. tests/cluster_model.tests compares each linkage with a plain version, over generated maps and stops. tests/scaling.tests compares `scale` with storing each product, over generated runs. tests/memory.tests checks that removed pairs give their memory back. test/scale.stet checks and times maps of millions of pairs and runs on that hub and grid, and test/importer.sh releases a program that adds the package.
