@@ -3,15 +3,8 @@
 #
 # The program has claims of its own, so its release proves the claims on the package's types again,
 # for keys and values that proved.stet doesn't have. If that failed, the user couldn't ship.
-set -eu
+. test/support/importer.sh
 
-package=$PWD
-program=$(mktemp -d)
-trap 'rm -rf "$program"' EXIT
-cd "$program"
-
-stet new . tool empty
-stet add "$package" local/pairmap
 cat > src/main.stet <<'END'
 import local/pairmap { PairMap, scale }
 
@@ -67,9 +60,7 @@ fn main() {
 }
 END
 
-stet release
-out/main > printed
-diff - printed <<'END'
+expect_release_prints <<'END'
 asked about Zoo
 Pier Zoo [4, 1.5]
 Pier: Pier
