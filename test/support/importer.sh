@@ -16,3 +16,14 @@ expect_release_prints() {
   out/main > printed < /dev/null
   diff - printed
 }
+
+# The release has to fail for the claim on this line of src/main.stet, and for nothing else.
+expect_release_refuses() {
+  if stet release > report 2>&1 < /dev/null; then
+    echo "the false claim at line $1 was released"
+    return 1
+  fi
+
+  cat report
+  tail -n 1 report | grep "^release: FAILED: the claim at src/main.stet:$1 "
+}
