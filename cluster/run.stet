@@ -11,6 +11,9 @@ type Run<K: Key + Ordered + Copy + Owned, V: Ordered + Copy + Owned> {
   member_counts: MemberCounts<K>,
   history: List<Merge<K, V>>,
 }
+  // So no count overflows. A user's `claim never panics` needs that for their own rule, so it
+  // mustn't depend on what the linkage does to the map.
+  claim @member_counts.by_group.values().sum() <= 2 * @history.size
 
 // It leaves out a group of one, as they all are at first.
 type MemberCounts<K: Key + Owned> { by_group: Map<K, Size> }
@@ -81,7 +84,6 @@ fn Run.next_merge(self) -> Merge<K, V>? {
 
 // Call this once the linkage has merged the two keys in the map.
 fn Run.record(edit self, take merge: Merge<K, V>) {
-  require 0 <= merge.member_count <= @keys.size
   claim never panics
   claim identical(@history, old @history + [old merge])
   claim if (old self).is_due(old merge) { @is_sound() }
@@ -103,8 +105,8 @@ fn Run.record(edit self, take merge: Merge<K, V>) {
   }
 
   proof one_group_fewer(@keys, @history, merge)
-  @member_counts.by_group.swap_remove(merge.retired)
-  @member_counts.by_group[merge.kept] = merge.member_count
+  joining = @member_counts.by_group.swap_remove(merge.retired) else 1
+  @member_counts.by_group.get_or_insert(merge.kept, 1) += joining
   @history.push(merge)
 }
 
