@@ -117,6 +117,54 @@ pub fn scale_with_each_key(
   scale(edit by_record, factor)
 }
 
+// A user's release proves again the claims that their own rest on. A proof that's found for Int may
+// not be for another size, so whole-number keys of each size get every call.
+pub fn with_u8(edit map: PairMap<u8, F64>, call: FloatCall<u8>) { make_on_floats(edit map, call) }
+
+pub fn with_u16(edit map: PairMap<u16, F64>, call: FloatCall<u16>) {
+  make_on_floats(edit map, call)
+}
+
+pub fn with_u32(edit map: PairMap<u32, F64>, call: FloatCall<u32>) {
+  make_on_floats(edit map, call)
+}
+
+pub fn with_u64(edit map: PairMap<u64, F64>, call: FloatCall<u64>) {
+  make_on_floats(edit map, call)
+}
+
+pub fn with_i8(edit map: PairMap<i8, F64>, call: FloatCall<i8>) { make_on_floats(edit map, call) }
+
+pub fn with_i16(edit map: PairMap<i16, F64>, call: FloatCall<i16>) {
+  make_on_floats(edit map, call)
+}
+
+pub fn with_i32(edit map: PairMap<i32, F64>, call: FloatCall<i32>) {
+  make_on_floats(edit map, call)
+}
+
+pub fn with_int(edit map: PairMap<Int, F64>, call: FloatCall<Int>) {
+  make_on_floats(edit map, call)
+}
+
+pub fn with_i128(edit map: PairMap<i128, F64>, call: FloatCall<i128>) {
+  make_on_floats(edit map, call)
+}
+
+pub type FloatCall<K> = common(Call<K, F64>) | cluster_by_mean(Job<K, F64>) | scale(F64)
+
+fn make_on_floats<K: Key + Ordered + Copy + Owned>(edit map: PairMap<K, F64>, call: FloatCall<K>) {
+  claim never panics except [pairmap.one_more]
+  claim terminates
+
+  match call {
+    :common(common) => make(edit map, common)
+    :cluster_by_mean(job) =>
+      read_all(cluster_by_mean(edit map, job.limit, job.group_count, job.further_keys), job)
+    :scale(factor) => scale(edit map, factor)
+  }
+}
+
 fn read_all<K: Key + Ordered + Copy + Owned, V: Ordered + Copy + Owned>(
   clustering: Clustering<K, V>,
   job: Job<K, V>,
