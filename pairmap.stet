@@ -75,6 +75,8 @@ pub fn PairMap.has(self, a: K, b: K) -> Bool {
 pub fn PairMap.has_key(self, key: K) -> Bool {
   claim result == any other: K { @has(key, other) }
 
+  // This names a partner, which the prover doesn't find by itself if the keys are sized integers.
+  prove if @rows.by_key.get(key) is some(row) { row.least_key() is some(best) and @has(key, best) }
   @rows.by_key.has(key)
 }
 

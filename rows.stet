@@ -31,6 +31,7 @@ pub fn Rows.get(self, row: K, column: K) -> read V? {
 pub fn Rows.any_value(self, matches: pure fn(V) -> Bool) -> Bool {
   claim result == any r: K, c: K { @get(r, c) is some(value) and matches(value) }
 
+  proof get_finds_each_entry(self)
   @by_key.any((_, ranking) => ranking.entries.any((_, value) => matches(value)))
 }
 
@@ -113,6 +114,7 @@ pub fn Rows.replace_values(edit self, new_value: pure fn(V) -> V) {
 
   claim @cell_count() == (old self).cell_count()
 
+  proof get_finds_each_entry(self)
   prove every at in 0..@by_key.size {
     every _, value in @by_key.value_at(at).entries { new_value(value) == new_value(value) }
   }
@@ -186,3 +188,13 @@ fn record_minimum<K: Key + Ordered + Copy + Owned, V: Ordered + Copy + Owned>(
 }
 
 pub spec fn Rows.cell_count(self) -> Int { @by_key.entry_list().sum(row => row.value.entries.size) }
+
+// It ties a claim about every two keys to the stored entries, which the prover doesn't always do by
+// itself if the keys are sized integers.
+proof fn get_finds_each_entry<K: Key + Ordered + Copy + Owned, V: Ordered + Copy + Owned>(
+  rows: Rows<K, V>,
+) {
+  claim every row, ranking in rows.by_key {
+    every column, value in ranking.entries { identical(rows.get(row, column), some(value)) }
+  }
+}
