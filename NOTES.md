@@ -25,6 +25,7 @@
 19. Scaling is refused only if the factor is a NaN, even on an empty map, or if some product would be.
 20. Scaling's time grows in step with the number of pairs.
 21. README.md's claim that I never panic can be released with any call of the package, so long as my own code can't panic.
+22. A claim of mine that follows from what the package promises isn't blocked because my keys are whole numbers of a certain size.
 
 ## Other rules
 - Equal keys are refused first, before the value is looked at or the rule is called.

@@ -374,6 +374,7 @@ pub fn PairMap.merge<K: Key + Ordered + Copy + Owned, V: Ordered + Copy + Owned,
     }
   }
 
+  claim if succeeds { @only_moves_pairs(old self, kept, retired) }
   claim every a: K, b: K {
     a == kept
       or a == retired
@@ -491,5 +492,14 @@ spec fn PairMap.sides_toward(self, third: K, kept: K, retired: K) -> Sides<V>? {
     if @get(retired, third) is some(b) { :both(a, b) } else { :only_kept(a) }
   } else {
     :only_retired(try @get(retired, third))
+  }
+}
+
+// For claims: each pair was there before, unless the kept key took it over from the retired one.
+spec fn PairMap.only_moves_pairs(self, before: PairMap<K, V>, kept: K, retired: K) -> Bool {
+  every a: K, b: K {
+    if @has(a, b) {
+      a != retired and (a == kept or before.has(a, b) or before.has(a, retired))
+    }
   }
 }

@@ -79,7 +79,8 @@ pub fn cluster_by_mean<K: Key + Ordered + Copy + Owned>(
 
     spec before = run.map
     merge_means(edit run.map, merge.kept, merge.retired, edit tallies)
-    proof pairs_only_groups(run, merge, before, :mean)
+    proof linkage_only_moves_pairs(merge, before, run.map, :mean)
+    proof pairs_only_groups(run, merge, before)
     proof stays_linked(map, run.history, merge, before, run.map, :mean)
     prove run.is_due(merge)
     run.record(merge)
@@ -112,6 +113,7 @@ pub fn PairMap.cluster_by_rule<K: Key + Ordered + Copy + Owned, V: Ordered + Cop
     invariant run.began_with(self, limit, group_count, further_keys) and run.is_sound()
     decreases run.keys.size - run.history.size
 
+    spec before = run.map
     run.map.merge(merge.kept, merge.retired, (third, sides) => {
       rule(third, sides, Merging {
         between: merge.value,
@@ -121,6 +123,7 @@ pub fn PairMap.cluster_by_rule<K: Key + Ordered + Copy + Owned, V: Ordered + Cop
       })
     })
 
+    proof pairs_only_groups(run, merge, before)
     prove run.is_due(merge)
     run.record(merge)
   }
@@ -165,7 +168,8 @@ fn PairMap.cluster_by_extreme(
 
     spec before = run.map
     run.map.merge_extremes(merge.kept, merge.retired, extreme)
-    proof pairs_only_groups(run, merge, before, extreme.linkage())
+    proof linkage_only_moves_pairs(merge, before, run.map, extreme.linkage())
+    proof pairs_only_groups(run, merge, before)
     proof stays_linked(self, run.history, merge, before, run.map, extreme.linkage())
     prove run.is_due(merge)
     run.record(merge)

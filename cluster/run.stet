@@ -72,6 +72,12 @@ fn Run.next_merge(self) -> Merge<K, V>? {
   if @limit is some(limit) and value > limit { return none }
   if @group_count is some(wanted) and @keys.size - @history.size <= wanted { return none }
 
+  // Sized keys need these two steps, to apply what's known of every pair to this one.
+  prove @map.has(first, second) and @map.has(second, first)
+  prove if @is_sound() {
+    is_group(@keys, @history, first) and is_group(@keys, @history, second)
+  }
+
   proof groups_are_apart(@keys, @history, first, second)
   (first_count, second_count) = (@member_counts.of(first), @member_counts.of(second))
   member_count = first_count + second_count

@@ -75,13 +75,30 @@ proof fn linked_at_first<K: Key + Ordered + Copy + Owned, V: Ordered + Copy + Ow
   }
 }
 
+proof fn linkage_only_moves_pairs<K: Key + Ordered + Copy + Owned, V: Ordered + Copy + Owned>(
+  merge: Merge<K, V>,
+  before: PairMap<K, V>,
+  after: PairMap<K, V>,
+  linkage: Linkage,
+) {
+  require after.is_merge_of(before, merge.kept, merge.retired, linkage)
+  claim after.only_moves_pairs(before, merge.kept, merge.retired)
+
+  prove every a: K, b: K {
+    if after.has(a, b) and a != merge.kept { before.has(a, b) or before.has(a, merge.retired) }
+  } by {
+    prove identical(after.get(a, b), after.get(b, a))
+    prove identical(before.get(a, b), before.get(b, a))
+    prove identical(before.get(a, merge.retired), before.get(merge.retired, a))
+  }
+}
+
 proof fn pairs_only_groups<K: Key + Ordered + Copy + Owned, V: Ordered + Copy + Owned>(
   run: Run<K, V>,
   merge: Merge<K, V>,
   before: PairMap<K, V>,
-  linkage: Linkage,
 ) {
-  require run.map.is_merge_of(before, merge.kept, merge.retired, linkage)
+  require run.map.only_moves_pairs(before, merge.kept, merge.retired)
   require is_group(run.keys, run.history, merge.kept)
   require every a: K, b: K {
     if before.has(a, b) { is_group(run.keys, run.history, a) }
