@@ -1,7 +1,7 @@
 # Notes
 
 ## Open questions about the spec
-- **What does scaling do when a product would be NaN,** as for an infinity times 0, or 0 times an infinite factor? The ticket says that each value becomes its product, but a map that held a NaN would have no true minimum (rules 2 and 3). So the whole call is refused as a NaN value is, and the map is as it was.
+None.
 
 ## What must always hold
 1. I reach the same single entry whichever way round I name a pair.
@@ -32,5 +32,6 @@
 - A merge stops at its rule's first failure, but only looks for NaNs once it has every answer. So if a rule does both, the caller gets the rule's failure.
 - A run refuses a NaN limit before anything else, so its rule isn't called.
 - A run that's asked for no groups, or a negative number, goes on until its limit or its last pair.
+- A run by mean compares its limit with the rounded mean, so it may stop just short of a merge whose exact mean is at the limit.
 - A cut after a negative number of merges gives the starting groups.
 - Where 0.0 and -0.0 tie for the nearest or farthest, the kept group's value stands.
