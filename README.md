@@ -104,7 +104,9 @@ The first three leave out missing pairs, and groups with no stored pair between 
 | `groups_after(count)` | The groups as they stood after that many merges. A number past the end gives the final groups. | a sort |
 | `group_of(key)` | The key of the group that a key ended in, or none if it wasn't in the run. | constant |
 
-With the first three, a merge only moves the pairs of the retired group, which at least doubles, so time grows roughly in step with the number of pairs. A 300 by 300 grid of neighbors and a hub with 200,000 partners each took under half a second, and all two million pairs of 2,000 keys took up to three seconds. A rule is asked about the partners of both groups at every merge, so on a hub it takes quadratic time. A run works on a copy of the map, and needs the memory for that.
+With the first three, a merge only moves the pairs of the retired group, which at least doubles, so time grows roughly in step with the number of pairs. A 300 by 300 grid of neighbors and a hub with 200,000 partners each took under half a second, and all two million pairs of 2,000 keys took up to three seconds. A run works on a copy of the map, and needs the memory for that.
+
+Your own rule is asked about the partners of both groups at every merge, so its time can be quadratic on any map where one group gathers many partners. A hub is one, and so is a grid of neighbors. With drawn values and a rule that takes the lower side, a 141 by 141 grid took 0.4 seconds and a 282 by 282 one took 8, where `cluster_by_nearest` gave the same history in 0.4.
 
 ### Refusals
 `set` and `merge` fail with `Refusal.same_key` if their two keys are equal, and with `Refusal.unordered_value` if a value is or holds a NaN, which has no place in an order. Infinities are fine, and 0.0 ties with -0.0. A call that fails changes nothing.
