@@ -135,18 +135,26 @@ If your rule fails with a `Refusal`, as it may if it changes a second map, `merg
 - Every call ends, and none panics, short of storing more than 2^56 pairs.
 
 ### Where the proofs stop
-- **Types.** The proofs are for these keys and values (proved.stet): Int and Int, Text and F64, `(Int, Text)` and Int, `List<Int>` and `List<F64>`, and a record of an Int and a Text with one of an F64 and an Int. `cluster_by_mean` is proved for Text keys, and `scale` for all five kinds of key. Other types run the same code, but the list above isn't proved for them.
+- **Types.** The proofs are for these keys and values (proved.stet): whole numbers of every size (u8, u16, u32, u64, i8, i16, i32, Int and i128) and F64, Int and Int, Text and F64, `(Int, Text)` and Int, `List<Int>` and `List<F64>`, and a record of an Int and a Text with one of an F64 and an Int. `cluster_by_mean` is proved for whole-number and Text keys, and `scale` for all of these keys. Other types run the same code, but the list above isn't proved for them.
 - **Your rules.** The proofs are for rules that have no side effects, and that return or fail. A panic in your own rule is still a panic.
 - **A run's history.** The step that picks the next merge is proved to give the lowest pair and its value. That a run then merges that pair and records that value is only tested. The proof about `limit` goes by the recorded values.
 - **`get`.** It has no proof of its own. The other proofs say what it returns for a new map and after each change.
 - **Time and memory.** Nothing is proved about either, and a call can run out of memory.
 
 ### Checked at run time
-`stet add` says that the package has 1 call of `panic`, 16 unproved guards and 3 loops that may not terminate. That counts the checks which stay in the built code, such as on its internal indexes. For the types above, the loops are proved to end, the `panic` is proved never to be reached, 15 of the guards are proved never to fail, and the last is the limit of 2^56 pairs. For other types, none of that is proved, and a check that failed would panic.
+`stet add` says that the package has 1 call of `panic`, 14 unproved guards and 3 loops that may not terminate. That counts the checks which stay in the built code, such as on its internal indexes. For the types above, the loops are proved to end, the `panic` is proved never to be reached, 13 of the guards are proved never to fail, and the last is the limit of 2^56 pairs. For other types, the package proves none of that, and a check that failed would panic.
 
 Those checks keep code under `must not panic` from changing a map or asking for a minimum. Write `must only panic explicitly` instead, or `claim never panics except [pairmap.one_more]` on your function.
 
-If your program has claims of its own, its release also proves that the map's internal indexes stay consistent for your keys and values. It doesn't prove the list above for them. The first release took from ten seconds to a minute.
+### Claims of your own
+Your release doesn't take the package's word. If your program has any claim, the release proves that the map's internal indexes and counts stay consistent for your keys and values. It also proves those of the package's claims that yours rest on, for your types and rules, but not the rest of the list above. The first release took from ten seconds to a minute or two.
+
+| Your claim | What you can rely on | Tested by releasing it with |
+|-|-|-|
+| `claim never panics except [pairmap.one_more]` | It's released with every call of the package, so long as your own code can't panic. Your rule may fail or have side effects. | Whole-number keys of every size, and Size, Text, Char, tuple, list and record keys. The values were whole numbers, floats, Durations, tuples, lists or records. |
+| One that follows from the list above, such as `claim if succeeds { not map.has_key(retired) }` after a merge | The package's claims behind it are proved for whole-number keys of every size, and for the other types under "Types", with a rule that has no side effects. | Whole-number keys of every size, and Size, with Int or F64 values. |
+
+The step from the package's claims to yours is still your own proof, and a false claim is still refused. With other types, your release searches for the package's proofs afresh. If it doesn't find one, it fails at a line of the package, and `tested claim` lets you ship without that proof.
 
 ### Only tested
 - That the rule is called once for each third key, in key order, that its own failure is the one that `merge` passes on, and that it can tell a side of 0.0 from one of -0.0.
@@ -155,4 +163,4 @@ If your program has claims of its own, its release also proves that the map's in
 - That `groups` gives the groups after the last merge.
 - The refusals' messages.
 
-tests/model.tests compares every call with a plain list of pairs, over generated runs, for the five kinds of keys and values in tests/worlds.tests. Those runs include both zeros, infinities, NaNs and merges that are refused partway. tests/cluster_model.tests compares each linkage with a plain version, over generated maps and stops. tests/scaling.tests compares `scale` with storing each product, over generated runs. tests/memory.tests checks that removed pairs give their memory back. test/scale.stet checks and times maps of millions of pairs and runs on that hub and grid, and test/importer.sh releases a program that adds the package.
+tests/model.tests compares every call with a plain list of pairs, over generated runs, for the five kinds of keys and values in tests/worlds.tests. Those runs include both zeros, infinities, NaNs and merges that are refused partway. tests/cluster_model.tests compares each linkage with a plain version, over generated maps and stops. tests/scaling.tests compares `scale` with storing each product, over generated runs. tests/memory.tests checks that removed pairs give their memory back. test/scale.stet checks and times maps of millions of pairs and runs on that hub and grid. The other scripts in test/ release programs that add the package and have claims of their own. Those in slow/ do so for the rest of the types under "Claims of your own", and take about half an hour, so run them by hand from this folder after changing a claim or a proof.
