@@ -84,6 +84,7 @@ proof fn linkage_only_moves_pairs<K: Key + Ordered + Copy + Owned, V: Ordered + 
   require after.is_merge_of(before, merge.kept, merge.retired, linkage)
   claim after.only_moves_pairs(before, merge.kept, merge.retired)
 
+  // `is_merge_of` only names the kept key first, so a pair that has it second is turned round.
   prove every a: K, b: K {
     if after.has(a, b) and a != merge.kept { before.has(a, b) or before.has(a, merge.retired) }
   } by {
