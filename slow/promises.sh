@@ -90,7 +90,7 @@ fn main() {
   unlink(edit map, 1, 3)
   forget(edit map, 3)
   retire(edit map, 4, 2)
-  _ = (by_nearest(edit map, 1, 1), by_mean(edit floats, 1))
+  _ = (by_nearest(edit map, 0, 1), by_mean(edit floats, 1))
   double(edit floats, 1, 2)
   Console.print("{by_farthest(edit map, 5).groups().size} groups")
   Console.print("{by_rule(edit map, 1).history.size} merges")
