@@ -154,7 +154,7 @@ Your release doesn't take the package's word. If your program has any claim, the
 | `claim never panics except [pairmap.one_more]` | It's released with every call of the package, so long as your own code can't panic. Your rule may fail or have side effects. | Whole-number keys of every size, and Size, Text, Char, tuple, list and record keys. The values were whole numbers, floats, Durations, tuples, lists or records. |
 | One that follows from the list above, such as `claim if succeeds { not map.has_key(retired) }` after a merge | The package's claims behind it are proved for whole-number keys of every size, and for the other types under "Types", with a rule that has no side effects. | Whole-number keys of every size, and Size, with Int or F64 values. |
 
-The step from the package's claims to yours is still your own proof, and a false claim is still refused. With other types, your release searches for the package's proofs afresh. If it doesn't find one, it fails at a line of the package, and `tested claim` lets you ship without that proof.
+The step from the package's claims to yours is still your own proof, and a false claim is still refused. With other types, your release searches for the package's proofs afresh. If it doesn't find one, it fails at a line of the package.
 
 ### Only tested
 - That the rule is called once for each third key, in key order, that its own failure is the one that `merge` passes on, and that it can tell a side of 0.0 from one of -0.0.
@@ -163,4 +163,4 @@ The step from the package's claims to yours is still your own proof, and a false
 - That `groups` gives the groups after the last merge.
 - The refusals' messages.
 
-tests/model.tests compares every call with a plain list of pairs, over generated runs, for the five kinds of keys and values in tests/worlds.tests. Those runs include both zeros, infinities, NaNs and merges that are refused partway. tests/cluster_model.tests compares each linkage with a plain version, over generated maps and stops. tests/scaling.tests compares `scale` with storing each product, over generated runs. tests/memory.tests checks that removed pairs give their memory back. test/scale.stet checks and times maps of millions of pairs and runs on that hub and grid. The other scripts in test/ release programs that add the package and have claims of their own. Those in slow/ do so for the rest of the types under "Claims of your own", and take about half an hour, so run them by hand from this folder after changing a claim or a proof.
+tests/model.tests compares every call with a plain list of pairs, over generated runs, for the five kinds of keys and values in tests/worlds.tests. Those runs include both zeros, infinities, NaNs and merges that are refused partway. tests/cluster_model.tests compares each linkage with a plain version, over generated maps and stops. tests/scaling.tests compares `scale` with storing each product, over generated runs. tests/memory.tests checks that removed pairs give their memory back. test/scale.stet checks and times maps of millions of pairs and runs on that hub and grid. The other scripts in test/ release programs that add the package and have claims of their own. Those in slow/ do so for the rest of the types under "Claims of your own", and take over half an hour, so run them by hand from this folder after changing a claim or a proof.

@@ -1,5 +1,5 @@
 #!/bin/sh
-# Runs test/never_panics.sh with other types of keys and values, at about a minute for each.
+# Runs test/never_panics.sh with other types of keys and values, at a minute or two for each.
 # Run it from the package's folder.
 set -eu
 
