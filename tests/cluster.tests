@@ -1,5 +1,5 @@
-import pairmap { Clustering, Group, Merging, PairMap, Sides, cluster_by_mean }
-import ./samples { cities, listed, map_of, merges }
+import pairmap { Clustering, Group, Merge, Merging, PairMap, Refusal, Sides, cluster_by_mean }
+import ./samples { cities, listed, map_of, merges, triangle }
 
 fn named(groups: [Group<Text>]) -> List<Text> {
   groups.map(group => "{group.key}: {group.members.join(" ")}")
@@ -27,6 +27,29 @@ test "ties go by the keys that the groups have now" {
   var map = map_of([("d", "e", 1), ("c", "e", 7), ("b", "d", 7), ("a", "b", 7), ("a", "e", 9)])
   expect merges(map.cluster_by_nearest()) == ["d e 1 2", "a b 7 2", "a d 7 4", "a c 7 5"]
   expect map.is_empty()
+}
+
+test "where the two zeros tie for nearest or farthest, the kept group's stands" {
+  (kept, retired) = each((0.0, -0.0), (-0.0, 0.0))
+  var nearest = map_of([("a", "b", -1.0), ("a", "c", kept), ("b", "c", retired)])
+  var farthest = copy nearest
+  nearest.cluster_by_nearest(group_count: 2)
+  farthest.cluster_by_farthest(group_count: 2)
+  expect nearest.get("a", "c")?.bits() == kept.bits()
+  expect farthest.get("a", "c")?.bits() == kept.bits()
+}
+
+test "a group can have more members than the largest key of its type" {
+  var map = PairMap<u8, F64>.new()
+  for key in 0..255 { map.set(255, u8(key), 1.0) }
+  expect map.size == 255 and map.key_count() == 256
+
+  clustering = map.cluster_by_nearest()
+  history = clustering.history
+  expect history.size == 255
+  expect history[0] == Merge<u8, F64> { kept: 0, retired: 255, value: 1.0, member_count: 2 }
+  expect history[254] == Merge<u8, F64> { kept: 0, retired: 254, value: 1.0, member_count: 256 }
+  expect clustering.group_of(255) == 0 and map.is_empty()
 }
 
 test "a key follows its group through every later merge" {
@@ -121,6 +144,12 @@ test "rounding doesn't take a mean outside its values" {
   expect merges(cluster_by_mean(edit map, limit: 0.1)) == ["a b 0 2", "a c 0 3", "a d 0.1 4"]
 }
 
+test "a run by mean compares its limit with the rounded mean" {
+  var map = map_of([("a", "b", 0.0), ("a", "c", 0.1), ("b", "c", 0.2)])
+  expect merges(cluster_by_mean(edit map, limit: 0.15)) == ["a b 0 2"]
+  expect listed(map) == ["a-c 0.15000000000000002"]
+}
+
 // The squares of the distances between 0, 3, 9 and 24.
 fn squares() -> PairMap<Text, F64> {
   map_of([
@@ -155,7 +184,29 @@ test "a rule is told the value between the two groups, and the three member coun
   expect merges(clustering) == ["a b 9 2", "a c 75 3", "a d 600 4"]
 }
 
+test "a rule may make each merge lower than the one before" {
+  var map = map_of([("a", "b", 4.0), ("a", "c", 5.0), ("b", "c", 6.0), ("c", "d", 7.0)])
+  clustering = map.cluster_by_rule((_, _, merging) => merging.between - 1.0, limit: 4.0)
+  expect merges(clustering) == ["a b 4 2", "a c 3 3", "a d 2 4"] and map.is_empty()
+}
+
 data GaveUp {}
+
+test "a NaN limit is refused before the rule is called" {
+  var map = triangle(), calls = 0
+  expect map.cluster_by_rule((_, _, _) => {
+    calls += 1
+    fail GaveUp {}
+  }, limit: F64.nan()) fails Refusal.unordered_value
+
+  expect calls == 0 and listed(map) == listed(triangle())
+}
+
+test "a run passes on a refusal from its rule's own use of another map" {
+  var map = triangle(), other = PairMap<Text, F64>.new()
+  expect map.cluster_by_rule((third, _, _) => other.set(third, third, 0.0)) fails :same_key
+  expect listed(map) == listed(triangle())
+}
 
 test "a rule's failure is passed on, and the merges before it are undone" {
   var map = squares(), calls = 0

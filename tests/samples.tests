@@ -11,6 +11,10 @@ pub fn map_of<V: Ordered + Copy + Owned>(take pairs: List<(Text, Text, V)>) -> P
   map
 }
 
+pub fn triangle() -> PairMap<Text, F64> {
+  map_of([("a", "b", 1.0), ("a", "c", 2.0), ("b", "c", 3.0)])
+}
+
 pub fn cities() -> PairMap<Text, F64> {
   map_of([
     ("Berlin", "Lisbon", 2310.0),

@@ -1,6 +1,6 @@
 import pairmap { Pair, PairMap, Partner, scale }
 import random
-import ./samples { cities, listed, map_of, merges }
+import ./samples { cities, listed, map_of, merges, triangle }
 
 const infinity = F64.infinity()
 
@@ -83,6 +83,15 @@ test "a negative factor makes the highest values the lowest" {
   scale(edit map, -1.0)
   expect map.lowest_pair() == Pair<Text, F64> { first: "Berlin", second: "Lisbon", value: -2310.0 }
   expect map.best_partner("Paris") == Partner<Text, F64> { key: "Lisbon", value: -1450.0 }
+}
+
+test "scaling a copy and removing one of its keys leave the first map alone" {
+  map = triangle()
+  var copied = copy map
+  scale(edit copied, -1.0)
+  copied.remove_key("a")
+  expect listed(copied) == ["b-c -3"]
+  expect listed(map) == ["a-b 1", "a-c 2", "b-c 3"] and map.best_partner("c")?.key == "a"
 }
 
 test "values that scaling makes equal are ranked by their keys" {
