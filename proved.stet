@@ -3,41 +3,48 @@
 
 import ./pairmap { Clustering, Merging, PairMap, Sides, cluster_by_mean, scale }
 
-pub fn with_whole_numbers(edit map: PairMap<Int, Int>, call: Call<Int, Int>) {
-  make(edit map, call)
-}
-
-pub fn with_names_and_floats(edit map: PairMap<Text, F64>, call: Call<Text, F64>) {
-  make(edit map, call)
-}
-
-pub fn with_tuples(edit map: PairMap<(Int, Text), Int>, call: Call<(Int, Text), Int>) {
-  make(edit map, call)
-}
-
-pub fn with_lists(edit map: PairMap<List<Int>, List<F64>>, call: Call<List<Int>, List<F64>>) {
-  make(edit map, call)
-}
-
-pub fn with_records(edit map: PairMap<Seat, Route>, call: Call<Seat, Route>) {
-  make(edit map, call)
-}
+// Each of these has every call proved for one type of key and one type of value. Whole numbers come
+// in every size, since a proof that's found for Int may not be for another, and a user's release
+// has to find again the proofs that their own claims rest on.
+pub fn with_u8_and_f64(edit trial: Trial<u8, F64>) { trial.make_call() }
+pub fn with_u16_and_f64(edit trial: Trial<u16, F64>) { trial.make_call() }
+pub fn with_u32_and_f64(edit trial: Trial<u32, F64>) { trial.make_call() }
+pub fn with_u64_and_f64(edit trial: Trial<u64, F64>) { trial.make_call() }
+pub fn with_i8_and_f64(edit trial: Trial<i8, F64>) { trial.make_call() }
+pub fn with_i16_and_f64(edit trial: Trial<i16, F64>) { trial.make_call() }
+pub fn with_i32_and_f64(edit trial: Trial<i32, F64>) { trial.make_call() }
+pub fn with_int_and_f64(edit trial: Trial<Int, F64>) { trial.make_call() }
+pub fn with_i128_and_f64(edit trial: Trial<i128, F64>) { trial.make_call() }
+pub fn with_int_and_int(edit trial: Trial<Int, Int>) { trial.make_call() }
+pub fn with_text_and_f64(edit trial: Trial<Text, F64>) { trial.make_call() }
+pub fn with_tuple_and_int(edit trial: Trial<(Int, Text), Int>) { trial.make_call() }
+pub fn with_list_and_list(edit trial: Trial<List<Int>, List<F64>>) { trial.make_call() }
+pub fn with_record_and_record(edit trial: Trial<Seat, Route>) { trial.make_call() }
 
 pub data Seat { row: Int, letter: Text }
 pub data Route { hours: F64, changes: Int }
 Seat is Ordered
 Route is Ordered
 
-// Anything that a user can do with a map. A new method needs a case here.
+// Any one call on any map.
+pub data Trial<K: Key + Ordered + Copy + Owned, V: Ordered + Copy + Owned> {
+  call: Call<K, V>,
+  map: PairMap<K, V>,
+  floats: PairMap<K, F64>,  // The map for the two calls that only take F64 values.
+}
+
+// Anything that a user can do with a map. A new public call needs a case here.
 pub type Call<K, V> =
   | new
-  | read_all(K, K)
+  | read_map(K, K)
   | set(K, K, V)
   | remove(K, K)
   | remove_key(K)
+  | scale(factor: F64)
   | merge(K, K, rule_table: List<Row<K, V>>)
   | cluster_by_nearest(Job<K, V>)
   | cluster_by_farthest(Job<K, V>)
+  | cluster_by_mean(Job<K, F64>)
   | cluster_by_rule(Job<K, V>, rule_tables: List<RuleTable<K, V>>)
 
 // What a run is asked for, and what's then read from its result.
@@ -51,33 +58,39 @@ pub data RuleFailed {}
 // A linkage's rule is told more, so it has a table for each thing that it might be told.
 pub data RuleTable<K, V> { merging: Merging<V>, rows: List<Row<K, V>> }
 
-// It makes just one edit, so that its claims cover each method on every map.
-fn make<K: Key + Ordered + Copy + Owned, V: Ordered + Copy + Owned>(
-  edit map: PairMap<K, V>,
-  call: Call<K, V>,
-) {
+// It makes just one edit, so that its claims cover each call on every map.
+fn Trial.make_call(edit self) {
   claim never panics except [pairmap.one_more]
   claim terminates
 
-  match call {
-    :new => map = PairMap.new()
-    :read_all(a, b) => {
-      _ = (map.is_empty(), map.get(a, b), map.has(a, b), map.has_key(a))
-      _ = (map.key_count(), map.keys(), map.partner_count(a), map.partners(a), map.pairs())
-      _ = (map.best_partner(a), map.lowest_pair())
+  match @call {
+    :new => @map = PairMap.new()
+    :read_map(a, b) => {
+      _ = (@map.is_empty(), @map.get(a, b), @map.has(a, b), @map.has_key(a))
+      _ = (@map.key_count(), @map.keys(), @map.partner_count(a), @map.partners(a), @map.pairs())
+      _ = (@map.best_partner(a), @map.lowest_pair())
     }
-    :set(a, b, value) => _ = map.set(a, b, value)
-    :remove(a, b) => _ = map.remove(a, b)
-    :remove_key(key) => _ = map.remove_key(key)
+    :set(a, b, value) => _ = @map.set(a, b, value)
+    :remove(a, b) => _ = @map.remove(a, b)
+    :remove_key(key) => _ = @map.remove_key(key)
+    :scale(factor) => scale_with_no_exception(edit @floats, factor)
     :merge(a, b, rule_table) => {
-      _ = map.merge(a, b, (third, sides) => look_up(rule_table, third, sides))
+      _ = @map.merge(a, b, (third, sides) => look_up(rule_table, third, sides))
     }
-    :cluster_by_nearest(job) =>
-      read_all(map.cluster_by_nearest(job.limit, job.group_count, job.further_keys), job)
-    :cluster_by_farthest(job) =>
-      read_all(map.cluster_by_farthest(job.limit, job.group_count, job.further_keys), job)
+    :cluster_by_nearest(job) => {
+      clustering = @map.cluster_by_nearest(job.limit, job.group_count, job.further_keys)
+      read_clustering(clustering, job)
+    }
+    :cluster_by_farthest(job) => {
+      clustering = @map.cluster_by_farthest(job.limit, job.group_count, job.further_keys)
+      read_clustering(clustering, job)
+    }
+    :cluster_by_mean(job) => {
+      clustering = cluster_by_mean(edit @floats, job.limit, job.group_count, job.further_keys)
+      read_clustering(clustering, job)
+    }
     :cluster_by_rule(job, rule_tables) => {
-      clustering = map.cluster_by_rule(
+      clustering = @map.cluster_by_rule(
         (third, sides, merging) => {
           look_up((try rule_tables.first_where(it => it.merging == merging)).rows, third, sides)
         },
@@ -85,87 +98,23 @@ fn make<K: Key + Ordered + Copy + Owned, V: Ordered + Copy + Owned>(
         job.group_count,
         job.further_keys,
       )
-      read_all(clustering, job)
+      read_clustering(clustering, job)
     }
   }
 }
 
-// A mean is only for floats, so it can't be one of the calls above.
-pub fn with_names_by_mean(edit map: PairMap<Text, F64>, job: Job<Text, F64>) {
-  claim never panics except [pairmap.one_more]
-  claim terminates
-
-  read_all(cluster_by_mean(edit map, job.limit, job.group_count, job.further_keys), job)
-}
-
-// Scaling is only for floats too, so it gets a map of them for each kind of key.
-pub fn scale_with_each_key(
-  edit by_number: PairMap<Int, F64>,
-  edit by_name: PairMap<Text, F64>,
-  edit by_tuple: PairMap<(Int, Text), F64>,
-  edit by_list: PairMap<List<Int>, F64>,
-  edit by_record: PairMap<Seat, F64>,
+// Scaling adds no pair, so its claim doesn't need the exception for the limit on their number.
+fn scale_with_no_exception<K: Key + Ordered + Copy + Owned>(
+  edit map: PairMap<K, F64>,
   factor: F64,
 ) {
   claim never panics
   claim terminates
 
-  scale(edit by_number, factor)
-  scale(edit by_name, factor)
-  scale(edit by_tuple, factor)
-  scale(edit by_list, factor)
-  scale(edit by_record, factor)
+  scale(edit map, factor)
 }
 
-// A user's release proves again the claims that their own rest on. A proof that's found for Int may
-// not be for another size, so whole-number keys of each size get every call.
-pub fn with_u8(edit map: PairMap<u8, F64>, call: FloatCall<u8>) { make_on_floats(edit map, call) }
-
-pub fn with_u16(edit map: PairMap<u16, F64>, call: FloatCall<u16>) {
-  make_on_floats(edit map, call)
-}
-
-pub fn with_u32(edit map: PairMap<u32, F64>, call: FloatCall<u32>) {
-  make_on_floats(edit map, call)
-}
-
-pub fn with_u64(edit map: PairMap<u64, F64>, call: FloatCall<u64>) {
-  make_on_floats(edit map, call)
-}
-
-pub fn with_i8(edit map: PairMap<i8, F64>, call: FloatCall<i8>) { make_on_floats(edit map, call) }
-
-pub fn with_i16(edit map: PairMap<i16, F64>, call: FloatCall<i16>) {
-  make_on_floats(edit map, call)
-}
-
-pub fn with_i32(edit map: PairMap<i32, F64>, call: FloatCall<i32>) {
-  make_on_floats(edit map, call)
-}
-
-pub fn with_int(edit map: PairMap<Int, F64>, call: FloatCall<Int>) {
-  make_on_floats(edit map, call)
-}
-
-pub fn with_i128(edit map: PairMap<i128, F64>, call: FloatCall<i128>) {
-  make_on_floats(edit map, call)
-}
-
-pub type FloatCall<K> = common(Call<K, F64>) | cluster_by_mean(Job<K, F64>) | scale(F64)
-
-fn make_on_floats<K: Key + Ordered + Copy + Owned>(edit map: PairMap<K, F64>, call: FloatCall<K>) {
-  claim never panics except [pairmap.one_more]
-  claim terminates
-
-  match call {
-    :common(common) => make(edit map, common)
-    :cluster_by_mean(job) =>
-      read_all(cluster_by_mean(edit map, job.limit, job.group_count, job.further_keys), job)
-    :scale(factor) => scale(edit map, factor)
-  }
-}
-
-fn read_all<K: Key + Ordered + Copy + Owned, V: Ordered + Copy + Owned>(
+fn read_clustering<K: Key + Ordered + Copy + Owned, V: Ordered + Copy + Owned>(
   clustering: Clustering<K, V>,
   job: Job<K, V>,
 ) {
