@@ -163,4 +163,4 @@ The step from the package's claims to yours is still your own proof, and a false
 - That `groups` gives the groups after the last merge.
 - The refusals' messages.
 
-tests/model.tests compares every call with a plain list of pairs, over generated runs, for the five kinds of keys and values in tests/worlds.tests. Those runs include both zeros, infinities, NaNs and merges that are refused partway. tests/cluster_model.tests compares each linkage with a plain version, over generated maps and stops. tests/scaling.tests compares `scale` with storing each product, over generated runs. tests/memory.tests checks that removed pairs give their memory back. test/scale.stet checks and times maps of millions of pairs and runs on that hub and grid. The other scripts in test/ release programs that add the package and have claims of their own. Those in slow/ do so for the rest of the types under "Claims of your own", and take over half an hour, so run them by hand from this folder after changing a claim or a proof.
+tests/model.tests compares every call with a plain list of pairs, over generated runs, for the five kinds of keys and values in tests/worlds.tests. Those runs include both zeros, infinities, NaNs and merges that are refused partway. tests/cluster_model.tests compares each linkage with a plain version, over generated maps and stops. tests/scaling.tests compares `scale` with storing each product, over generated runs. tests/memory.tests checks that removed pairs give their memory back. test/large_maps.stet checks and times maps of millions of pairs and runs on that hub and grid. The other scripts in test/ release programs that add the package and have claims of their own. Those in slow/ do so for the rest of the types under "Claims of your own", and take over half an hour, so run them by hand from this folder after changing a claim or a proof.

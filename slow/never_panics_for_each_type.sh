@@ -1,11 +1,11 @@
 #!/bin/sh
-# Runs test/never_panics.sh with other types of keys and values, at a minute or two for each.
-# Run it from the package's folder.
+# Runs test/never_panics_on_any_call.sh with other types of keys and values, at a minute or two for
+# each. Run it from the package's folder.
 set -eu
 
 while IFS='|' read -r key value; do
   echo "== $key keys and $value values"
-  test/never_panics.sh "$key" "$value" < /dev/null
+  test/never_panics_on_any_call.sh "$key" "$value" < /dev/null
 done <<'END'
 Int|Int
 u8|F64

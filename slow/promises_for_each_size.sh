@@ -1,7 +1,7 @@
 #!/bin/sh
 # Releases claims that rest on the promises of each call, for whole-number keys of every size.
 # A user's release has to find those proofs without proofs/found/. Run it from the package's folder.
-. test/support/importer.sh
+. test/support/release.sh
 
 for key in u8 u16 u32 u64 i8 i16 i32 i128 Int Size; do
   echo "== $key keys"

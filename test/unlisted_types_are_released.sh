@@ -3,7 +3,7 @@
 #
 # The program has claims of its own, so its release proves the claims on the package's types again,
 # for keys and values that proved.stet doesn't have. If that failed, the user couldn't ship.
-. test/support/importer.sh
+. test/support/release.sh
 
 cat > src/main.stet <<'END'
 import local/pairmap { PairMap, scale }

@@ -4,8 +4,8 @@
 # proved.stet can't stand in for this. A release searches for the proof again with the user's own
 # types and rules, and a rule may have side effects, which the package's claims don't allow.
 #
-# It takes the types of the keys and the values, which slow/never_panics.sh varies.
-. test/support/importer.sh
+# It takes the types of the keys and the values, which slow/never_panics_for_each_type.sh varies.
+. test/support/release.sh
 
 cat > src/main.stet <<END
 import local/pairmap { Clustering, Merging, PairMap, Sides, cluster_by_mean, scale }

@@ -1,6 +1,6 @@
 #!/bin/sh
 # Releases programs that cluster by their own rule, and claim never to panic as README.md says to.
-. test/support/importer.sh
+. test/support/release.sh
 
 # Takes the types of the keys and the values, and then a pair for the map to hold.
 cluster_one_pair() {
@@ -27,6 +27,17 @@ END
 cluster_one_pair 'Text, F64' '"a", "b", 1.0'
 cluster_one_pair 'Int, Int' '1, 2, 1'
 
+# This rule reads its sides, and the run has options and sized keys.
+write_rule_program 'min(kept, retired)'
+expect_release_prints <<'END'
+1 [1, 2, 3]
+4 [4]
+9 [9]
+3 groups
+1-4 6
+END
+
+# A rule that fails doesn't count as one that panics.
 cat > src/main.stet <<'END'
 import local/pairmap { PairMap }
 

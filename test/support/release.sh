@@ -2,6 +2,8 @@
 # It moves to a new program that has added the package, and removes that when the script ends.
 set -eu
 
+. test/support/programs.sh
+
 package=$PWD
 program=$(mktemp -d)
 trap 'rm -rf "$program"' EXIT
