@@ -10,7 +10,7 @@ pub module
 import ./ranking { ranks_before }
 import ./rows { Rows }
 
-part cluster/linkage, cluster/mean, cluster/result, cluster/run
+part cluster/extreme, cluster/linkage, cluster/mean, cluster/result, cluster/run
 part proofs/linking, proofs/listing, proofs/order, proofs/runs
 
 // A pair is filed in the row of each of its keys, so that either key can find and rank it. No
@@ -417,6 +417,24 @@ fn PairMap.store_all(edit self, key: K, partners: [K], values: [V?]) {
   for at, partner in partners {
     if values[at] is some(value) { @store(key, partner, value) } else { @remove(key, partner) }
   }
+}
+
+// Removes the retired key, and returns its values toward every key but the kept one.
+fn PairMap.take_partners(edit self, kept: K, retired: K) -> Map<K, V> {
+  claim every third, value in result { third != kept and value == value }
+  claim every third: K {
+    identical(result.get(third), if third == kept { none } else { (old self).get(retired, third) })
+  }
+
+  claim every a: K, b: K {
+    identical(@get(a, b), if a == retired or b == retired { none } else { (old self).get(a, b) })
+  }
+
+  @remove(kept, retired)
+  row = @rows.by_key.get(retired) else return Map()
+  partners = copy row.entries
+  @remove_key(retired)
+  partners
 }
 
 // Lists the other keys that are paired with either of these two, in key order.
