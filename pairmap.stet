@@ -11,6 +11,11 @@ import ./ranking { ranks_before }
 import ./rows { Rows }
 
 part cluster/extreme, cluster/linkage, cluster/mean, cluster/result, cluster/run
+
+// The spec functions that the public calls' claims are stated in. They're part of what's promised.
+part specs/clustering, specs/links, specs/map
+
+// The lemmas, and the spec functions that only they and private claims use.
 part proofs/linking, proofs/listing, proofs/order, proofs/runs
 
 // A pair is filed in the row of each of its keys, so that either key can find and rank it. No
@@ -485,39 +490,3 @@ fn is_lower<K: Ordered, V: Ordered>(a: Pair<K, V>, b: Pair<K, V>) -> Bool {
 // A NaN is neither below nor above any number, so a row that held one would have no true minimum.
 // It's the only value that differs from itself, along with the lists and records that hold one.
 fn is_ordered<V: Equal>(value: V) -> Bool { value == value }
-
-// For claims: the order in which partners are listed.
-spec fn partner_precedes<K: Ordered, V: Ordered>(a: Partner<K, V>, b: Partner<K, V>) -> Bool {
-  (a.value, a.key) < (b.value, b.key)
-}
-
-// For claims: the order in which pairs are listed.
-spec fn pair_precedes<K: Ordered, V: Ordered>(a: Pair<K, V>, b: Pair<K, V>) -> Bool {
-  (a.value, a.first, a.second) < (b.value, b.first, b.second)
-}
-
-// For claims: every pair but that of a and b is the same in both maps.
-spec fn PairMap.differs_only_at(self, before: PairMap<K, V>, a: K, b: K) -> Bool {
-  every x: K, y: K {
-    (x == a and y == b) or (x == b and y == a) or identical(@get(x, y), before.get(x, y))
-  }
-}
-
-// For claims: what a merge has to tell its rule about a key, or none if that isn't a third key.
-spec fn PairMap.sides_toward(self, third: K, kept: K, retired: K) -> Sides<V>? {
-  if third == kept or third == retired { return none }
-  if @get(kept, third) is some(a) {
-    if @get(retired, third) is some(b) { :both(a, b) } else { :only_kept(a) }
-  } else {
-    :only_retired(try @get(retired, third))
-  }
-}
-
-// For claims: each pair was there before, unless the kept key took it over from the retired one.
-spec fn PairMap.only_moves_pairs(self, before: PairMap<K, V>, kept: K, retired: K) -> Bool {
-  every a: K, b: K {
-    if @has(a, b) {
-      a != retired and (a == kept or before.has(a, b) or before.has(a, retired))
-    }
-  }
-}

@@ -186,14 +186,3 @@ fn beats<K: Key + Ordered, V: Ordered>(entries: Map<K, V>, a: Int, b: Int) -> Bo
 }
 
 fn parent(position: Size) -> Int { (position - 1) / 2 }
-
-// The order of entries, for claims: by value, and then by key.
-pub spec fn ranks_before<K: Exact + Ordered, V: Exact + Ordered>(
-  value: V,
-  key: K,
-  other_value: V,
-  other_key: K,
-) -> Bool {
-  opaque
-  value < other_value or (value == other_value and key < other_key)
-}

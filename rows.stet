@@ -4,6 +4,8 @@
 import ./peak { Peak }
 import ./ranking { Ranking }
 
+part proofs/table
+
 // A row is only kept while it has a value.
 pub type Rows<K: Key + Ordered + Copy + Owned, V: Ordered + Copy + Owned> {
   pub readonly by_key: Map<K, Ranking<K, V>>,
@@ -156,21 +158,6 @@ fn replace_in_row<K: Key + Ordered + Copy + Owned, V: Ordered + Copy + Owned>(
   ranking.replace_values(ranking.entries.map((_, value) => new_value(value)))
 }
 
-// For claims: the two rows have the same columns, and each value in the second is the new one.
-spec fn is_replaced<K: Key + Ordered + Copy + Owned, V: Ordered + Copy + Owned>(
-  before: Ranking<K, V>,
-  after: Ranking<K, V>,
-  new_value: pure fn(V) -> V,
-) -> Bool {
-  after.entries.size == before.entries.size and every column: K {
-    if before.entries.get(column) is some(value) {
-      identical(after.entries.get(column), some(new_value(value)))
-    } else {
-      not after.entries.has(column)
-    }
-  }
-}
-
 fn free_spare_room<K: Key, Row>(edit by_key: Map<K, Row>, edit peak: Peak) {
   if peak.should_shrink(by_key.size) { by_key.shrink_to_fit() }
 }
@@ -184,17 +171,5 @@ fn record_minimum<K: Key + Ordered + Copy + Owned, V: Ordered + Copy + Owned>(
     minimums.set(row, value)
   } else {
     minimums.remove(row)
-  }
-}
-
-pub spec fn Rows.cell_count(self) -> Int { @by_key.entry_list().sum(row => row.value.entries.size) }
-
-// It ties a claim about every two keys to the stored entries, which the prover doesn't always do by
-// itself if the keys are sized integers.
-proof fn get_finds_each_entry<K: Key + Ordered + Copy + Owned, V: Ordered + Copy + Owned>(
-  rows: Rows<K, V>,
-) {
-  claim every row, ranking in rows.by_key {
-    every column, value in ranking.entries { identical(rows.get(row, column), some(value)) }
   }
 }

@@ -93,24 +93,3 @@ fn destinations<K: Key + Copy + Owned, V>(merges: [Merge<K, V>]) -> Map<K, K> {
 
   moved
 }
-
-// For claims: the key of the group that these merges leave a key in.
-spec fn group_after<K: Key, V>(merges: [Merge<K, V>], key: K) -> K {
-  merge = merges.first() else return key
-  group_after(merges[1..], if key == merge.retired { merge.kept } else { key })
-}
-
-spec fn only_merges<K: Key, V>(keys: [K], merges: [Merge<K, V>]) -> Bool {
-  every merge in merges { keys.has(merge.retired) }
-}
-
-// For claims: `group_of` gives the group that the history leaves a key in, if it was in the run.
-spec fn Clustering.knows_final_groups(self) -> Bool {
-  every key: K {
-    if @keys.has(key) {
-      @group_of(key) == group_after(@history, key)
-    } else {
-      @group_of(key) is none
-    }
-  }
-}

@@ -52,6 +52,10 @@ spec fn Run.may_follow(self, earlier: [Merge<K, V>], merge: Merge<K, V>) -> Bool
     and is_wanted(merge.value, groups_left(@keys, earlier), @limit, @group_count)
 }
 
+spec fn only_merges<K: Key, V>(keys: [K], merges: [Merge<K, V>]) -> Bool {
+  every merge in merges { keys.has(merge.retired) }
+}
+
 spec fn group_after_one<K: Key, V>(merge: Merge<K, V>, key: K) -> K {
   if key == merge.retired { merge.kept } else { key }
 }

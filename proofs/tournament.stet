@@ -2,6 +2,17 @@
 
 part of ranking
 
+// The order of entries: by value, and then by key.
+pub spec fn ranks_before<K: Exact + Ordered, V: Exact + Ordered>(
+  value: V,
+  key: K,
+  other_value: V,
+  other_key: K,
+) -> Bool {
+  opaque
+  value < other_value or (value == other_value and key < other_key)
+}
+
 // Whether position `at` is in the subtree of `top`, which includes `top` itself.
 spec fn is_under(at: Int, top: Int) -> Bool {
   decreases at
