@@ -40,10 +40,7 @@ fn PairMap.cluster_by_extreme(
 
     spec before = run.map
     run.map.merge_extremes(merge.kept, merge.retired, extreme)
-    proof linkage_only_moves_pairs(merge, before, run.map, extreme.linkage())
-    proof pairs_only_groups(run, merge, before)
-    proof stays_linked(self, run.history, merge, before, run.map, extreme.linkage())
-    prove run.is_due(merge)
+    proof after_linkage_merge(self, run, merge, before, extreme.linkage())
     run.record(merge)
   }
 
@@ -57,17 +54,7 @@ fn PairMap.merge_extremes(edit self, kept: K, retired: K, extreme: Extreme) {
   partners = @take_partners(kept, retired)
   spec without = self
   for third, value in partners {
-    invariant every a: K, b: K {
-      a == kept or b == kept or identical(@get(a, b), without.get(a, b))
-    }
-
-    invariant every other: K {
-      if partners.has(other) and not _rest.has(other) {
-        extreme.linkage().combines(without.get(kept, other), partners.get(other), @get(kept, other))
-      } else {
-        identical(@get(kept, other), without.get(kept, other))
-      }
-    }
+    invariant @is_partly_merged(without, kept, partners, _rest, extreme.linkage())
 
     prove identical(@get(kept, third), without.get(kept, third))
     proof holds_no_nan(self, kept, third)

@@ -79,12 +79,7 @@ pub fn cluster_by_mean<K: Key + Ordered + Copy + Owned>(
 
     spec before = run.map
     merge_means(edit run.map, merge.kept, merge.retired, edit tallies)
-    proof linkage_only_moves_pairs(merge, before, run.map, :mean)
-
-    // So only groups are still paired, as under every linkage.
-    proof pairs_only_groups(run, merge, before)
-    proof stays_linked(map, run.history, merge, before, run.map, :mean)
-    prove run.is_due(merge)
+    proof after_linkage_merge(map, run, merge, before, :mean)
     run.record(merge)
   }
 

@@ -33,17 +33,7 @@ fn merge_means<K: Key + Ordered + Copy + Owned>(
   partners = map.take_partners(kept, retired)
   spec without = map
   for third, moving in partners {
-    invariant every a: K, b: K {
-      a == kept or b == kept or identical(map.get(a, b), without.get(a, b))
-    }
-
-    invariant every other: K {
-      if partners.has(other) and not _rest.has(other) {
-        Linkage.mean.combines(without.get(kept, other), partners.get(other), map.get(kept, other))
-      } else {
-        identical(map.get(kept, other), without.get(kept, other))
-      }
-    }
+    invariant map.is_partly_merged(without, kept, partners, _rest, :mean)
 
     prove identical(map.get(kept, third), without.get(kept, third))
     proof holds_no_nan(map, kept, third)

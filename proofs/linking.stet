@@ -17,6 +17,7 @@ spec fn Linkage.combines<V: Ordered>(self, kept: V?, retired: V?, merged: V?) ->
     and @admits(value, b)
 }
 
+// This map is what the linkage may make of `before` by merging the two keys.
 spec fn PairMap.is_merge_of(
   self,
   before: PairMap<K, V>,
@@ -35,6 +36,28 @@ spec fn PairMap.is_merge_of(
       third == kept
         or third == retired
         or linkage.combines(before.get(kept, third), before.get(retired, third), @get(kept, third))
+    }
+}
+
+// A merge is partway. It took the retired key's `partners` out, which left the map as `without`,
+// and has since combined the kept key's values with all of those that aren't still `waiting`.
+spec fn PairMap.is_partly_merged(
+  self,
+  without: PairMap<K, V>,
+  kept: K,
+  partners: Map<K, V>,
+  waiting: SpecMap<K, V>,
+  linkage: Linkage,
+) -> Bool {
+  (every a: K, b: K {
+    a == kept or b == kept or identical(@get(a, b), without.get(a, b))
+  })
+    and every other: K {
+      if partners.has(other) and not waiting.has(other) {
+        linkage.combines(without.get(kept, other), partners.get(other), @get(kept, other))
+      } else {
+        identical(@get(kept, other), without.get(kept, other))
+      }
     }
 }
 
@@ -73,6 +96,28 @@ proof fn linked_at_first<K: Key + Ordered + Copy + Owned, V: Ordered + Copy + Ow
     prove identical(map.across(merges, x, y, x, y), map.get(x, y))
     prove if map.get(x, y) is some(value) { value == value }
   }
+}
+
+// Once a ready linkage has made a merge in the run's map, which was `before`, the merge is ready to
+// record, and the map's values are right for the groups that it leaves.
+proof fn after_linkage_merge<K: Key + Ordered + Copy + Owned, V: Ordered + Copy + Owned>(
+  stored: PairMap<K, V>,
+  run: Run<K, V>,
+  merge: Merge<K, V>,
+  before: PairMap<K, V>,
+  linkage: Linkage,
+) {
+  require Run { ..run, map: before }.is_sound(), run.may_follow(run.history, merge)
+  require before.links_groups(stored, run.history, linkage)
+  require run.map.is_merge_of(before, merge.kept, merge.retired, linkage)
+  claim run.is_due(merge)
+  claim run.map.links_groups(stored, run.history + [merge], linkage)
+
+  linkage_only_moves_pairs(merge, before, run.map, linkage)
+
+  // So only groups are still paired, as under every linkage.
+  pairs_only_groups(run, merge, before)
+  stays_linked(stored, run.history, merge, before, run.map, linkage)
 }
 
 proof fn linkage_only_moves_pairs<K: Key + Ordered + Copy + Owned, V: Ordered + Copy + Owned>(
