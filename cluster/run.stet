@@ -11,14 +11,28 @@ type Run<K: Key + Ordered + Copy + Owned, V: Ordered + Copy + Owned> {
   member_counts: MemberCounts<K>,
   history: List<Merge<K, V>>,
 }
-  // So no count overflows. A user's `claim never panics` needs that for their own rule, so it
-  // mustn't depend on what the linkage does to the map.
+  // So `record` can't overflow a count, whatever the linkage does to the map.
   claim @member_counts.by_group.values().sum() <= 2 * @history.size
 
-// It leaves out a group of one, as they all are at first.
-type MemberCounts<K: Key + Owned> { by_group: Map<K, Size> }
+// A merge that's been chosen. It has no member count until `Run.record` joins the two groups.
+data NextMerge<K, V> { kept: K, retired: K, value: V }
 
-fn MemberCounts.of(self, group: K) -> Size { @by_group.get(group) else 1 }
+// How many members each group has. A group is only listed once it has merged.
+type MemberCounts<K: Key + Copy + Owned> { by_group: Map<K, Size> }
+
+const unlisted_member_count = 1
+
+fn MemberCounts.new() -> MemberCounts<K> { MemberCounts { by_group: Map() } }
+
+fn MemberCounts.of(self, group: K) -> Size { @by_group.get(group) else unlisted_member_count }
+
+// Gives the kept group the retired group's members, and returns how many it then has.
+fn MemberCounts.join(edit self, kept: K, retired: K) -> Size {
+  joining = @by_group.swap_remove(retired) else unlisted_member_count
+  edit count = @by_group.get_or_insert(kept, unlisted_member_count)
+  count += joining
+  count
+}
 
 fn Run.new(map: PairMap<K, V>, limit: V?, group_count: Int?, further_keys: [K]) -> Run<K, V>
     fails Refusal {
@@ -44,18 +58,11 @@ fn Run.new(map: PairMap<K, V>, limit: V?, group_count: Int?, further_keys: [K]) 
   }
 
   prove groups_left(keys, List<Merge<K, V>>()) == keys.size
-  Run {
-    limit,
-    group_count,
-    keys,
-    map,
-    member_counts: MemberCounts { by_group: Map() },
-    history: [],
-  }
+  Run { limit, group_count, keys, map, member_counts: MemberCounts.new(), history: [] }
 }
 
 // Returns none when it's time to stop.
-fn Run.next_merge(self) -> Merge<K, V>? {
+fn Run.next_merge(self) -> NextMerge<K, V>? {
   claim (result is none) == should_stop(@map, @keys.size - @history.size, @limit, @group_count)
   claim if result is some(merge) {
     @map.lowest_pair() is some(lowest)
@@ -65,7 +72,8 @@ fn Run.next_merge(self) -> Merge<K, V>? {
   }
 
   claim if @is_sound() and result is some(merge) {
-    @may_follow(@history, merge) and 0 <= merge.member_count <= @keys.size
+    @may_follow(@history, @as_recorded(merge))
+      and 0 <= @as_recorded(merge).member_count <= @keys.size
   }
 
   Pair { first, second, value } = try @map.lowest_pair()
@@ -79,41 +87,44 @@ fn Run.next_merge(self) -> Merge<K, V>? {
   }
 
   proof groups_are_apart(@keys, @history, first, second)
-  (first_count, second_count) = (@member_counts.of(first), @member_counts.of(second))
-  member_count = first_count + second_count
-  if second_count > first_count {
-    Merge { kept: second, retired: first, value, member_count }
+  if @member_counts.of(second) > @member_counts.of(first) {
+    NextMerge { kept: second, retired: first, value }
   } else {
-    Merge { kept: first, retired: second, value, member_count }
+    NextMerge { kept: first, retired: second, value }
   }
 }
 
 // Call this once the linkage has merged the two keys in the map.
-fn Run.record(edit self, take merge: Merge<K, V>) {
+fn Run.record(edit self, take merge: NextMerge<K, V>) {
+  spec recorded = (old self).as_recorded(old merge)
+
+  // A user's `claim never panics` rests on this. A count that was passed in would need a `require`,
+  // which their release would have to prove through their own rule, and often can't.
   claim never panics
-  claim identical(@history, old @history + [old merge])
+  claim @history.size == old @history.size + 1
+  claim if recorded.kept != recorded.retired { identical(@history, old @history + [recorded]) }
   claim if (old self).is_due(old merge) { @is_sound() }
 
   prove every key: K {
-    group_after(@history + [merge], key) == group_after_one(merge, group_after(@history, key))
+    group_after(@history + [recorded], key) == group_after_one(recorded, group_after(@history, key))
   } by {
-    one_more_merge(@history, merge, key)
+    one_more_merge(@history, recorded, key)
   }
 
   prove every group: K {
     if merge.kept != merge.retired and group != merge.retired {
-      members_after(@keys, @history + [merge], group)
+      members_after(@keys, @history + [recorded], group)
         == members_after(@keys, @history, group)
           + if group == merge.kept { members_after(@keys, @history, merge.retired) } else { 0 }
     }
   } by {
-    members_add_up(@keys, @history, merge, group)
+    members_add_up(@keys, @history, recorded, group)
   }
 
-  proof one_group_fewer(@keys, @history, merge)
-  joining = @member_counts.by_group.swap_remove(merge.retired) else 1
-  @member_counts.by_group.get_or_insert(merge.kept, 1) += joining
-  @history.push(merge)
+  proof one_group_fewer(@keys, @history, recorded)
+  NextMerge { kept, retired, value } = take merge
+  member_count = @member_counts.join(kept, retired)
+  @history.push(Merge { kept, retired, value, member_count })
 }
 
 // Leaves the caller's map holding the values between the final groups.

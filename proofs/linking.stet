@@ -103,21 +103,24 @@ proof fn linked_at_first<K: Key + Ordered + Copy + Owned, V: Ordered + Copy + Ow
 proof fn after_linkage_merge<K: Key + Ordered + Copy + Owned, V: Ordered + Copy + Owned>(
   stored: PairMap<K, V>,
   run: Run<K, V>,
-  merge: Merge<K, V>,
+  merge: NextMerge<K, V>,
   before: PairMap<K, V>,
   linkage: Linkage,
 ) {
-  require Run { ..run, map: before }.is_sound(), run.may_follow(run.history, merge)
+  spec recorded = run.as_recorded(merge)
+
+  require Run { ..run, map: before }.is_sound(), run.may_follow(run.history, recorded)
   require before.links_groups(stored, run.history, linkage)
   require run.map.is_merge_of(before, merge.kept, merge.retired, linkage)
-  claim run.is_due(merge)
-  claim run.map.links_groups(stored, run.history + [merge], linkage)
 
-  linkage_only_moves_pairs(merge, before, run.map, linkage)
+  claim run.is_due(merge)
+  claim run.map.links_groups(stored, run.history + [recorded], linkage)
+
+  linkage_only_moves_pairs(recorded, before, run.map, linkage)
 
   // So only groups are still paired, as under every linkage.
   pairs_only_groups(run, merge, before)
-  stays_linked(stored, run.history, merge, before, run.map, linkage)
+  stays_linked(stored, run.history, recorded, before, run.map, linkage)
 }
 
 proof fn linkage_only_moves_pairs<K: Key + Ordered + Copy + Owned, V: Ordered + Copy + Owned>(
@@ -141,7 +144,7 @@ proof fn linkage_only_moves_pairs<K: Key + Ordered + Copy + Owned, V: Ordered + 
 
 proof fn pairs_only_groups<K: Key + Ordered + Copy + Owned, V: Ordered + Copy + Owned>(
   run: Run<K, V>,
-  merge: Merge<K, V>,
+  merge: NextMerge<K, V>,
   before: PairMap<K, V>,
 ) {
   require run.map.only_moves_pairs(before, merge.kept, merge.retired)
@@ -150,7 +153,7 @@ proof fn pairs_only_groups<K: Key + Ordered + Copy + Owned, V: Ordered + Copy + 
     if before.has(a, b) { is_group(run.keys, run.history, a) }
   }
 
-  claim run.map.retires(merge, run.keys, run.history)
+  claim run.map.retires(merge.retired, run.keys, run.history)
 }
 
 proof fn stays_linked<K: Key + Ordered + Copy + Owned, V: Ordered + Copy + Owned>(

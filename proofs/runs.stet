@@ -21,17 +21,23 @@ spec fn Run.is_sound(self) -> Bool {
   }
 }
 
-// The linkage has made this merge in the map, and it only remains to record it.
-spec fn Run.is_due(self, merge: Merge<K, V>) -> Bool {
-  @follows_history()
-    and not is_nan_limit(@limit)
-    and @may_follow(@history, merge)
-    and @map.retires(merge, @keys, @history)
+// The entry that a merge of two different groups should get in the history.
+spec fn Run.as_recorded(self, merge: NextMerge<K, V>) -> Merge<K, V> {
+  member_count = @member_counts.of(merge.kept) + @member_counts.of(merge.retired)
+  Merge { kept: merge.kept, retired: merge.retired, value: merge.value, member_count }
 }
 
-spec fn PairMap.retires(self, merge: Merge<K, V>, keys: [K], earlier: [Merge<K, V>]) -> Bool {
+// The linkage has made this merge in the map, and it only remains to record it.
+spec fn Run.is_due(self, merge: NextMerge<K, V>) -> Bool {
+  @follows_history()
+    and not is_nan_limit(@limit)
+    and @may_follow(@history, @as_recorded(merge))
+    and @map.retires(merge.retired, @keys, @history)
+}
+
+spec fn PairMap.retires(self, retired: K, keys: [K], earlier: [Merge<K, V>]) -> Bool {
   every a: K, b: K {
-    if @has(a, b) { a != merge.retired and is_group(keys, earlier, a) }
+    if @has(a, b) { a != retired and is_group(keys, earlier, a) }
   }
 }
 
