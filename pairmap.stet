@@ -100,7 +100,7 @@ pub fn PairMap.keys(self) -> List<K> {
   claim result.strictly_sorted((a, b) => a < b)
 
   var keys = @rows.by_key.keys()
-  proof keys_are_ordered<K>()
+  proof key_order_is_total<K>()
   prove is_strict_weak_order(keys, (a, b) => a < b)
   keys.sort()
   prove keys.all_distinct(key => key)
@@ -123,7 +123,7 @@ pub fn PairMap.partners(self, key: K) -> List<Partner<K, V>> {
   row = @rows.by_key.get(key) else return []
   var partners = row.entries.map((partner, value) => Partner { key: partner, value })
   proof partners_can_be_sorted(partners)
-  partners.sort_with(is_better)
+  partners.sort_with(is_lower_partner)
   proof partners_are_in_order(partners)
   partners
 }
@@ -145,8 +145,8 @@ pub fn PairMap.pairs(self) -> List<Pair<K, V>> {
 
   var pairs = @unsorted_pairs()
   prove every pair in pairs { pair.value == pair.value }
-  prove is_strict_weak_order(pairs, is_lower)
-  pairs.sort_with(is_lower)
+  prove is_strict_weak_order(pairs, is_lower_pair)
+  pairs.sort_with(is_lower_pair)
   proof pairs_are_in_order(pairs)
   pairs
 }
@@ -235,7 +235,7 @@ pub fn PairMap.set(edit self, a: K, b: K, take value: V) -> ignorable V? fails R
   }
 
   if a == b { fail :same_key }
-  if not is_ordered(value) { fail :unordered_value }
+  if has_nan(value) { fail :unordered_value }
   @store(a, b, value)
 }
 
@@ -321,8 +321,8 @@ pub fn scale<K: Key + Ordered + Copy + Owned>(edit map: PairMap<K, F64>, factor:
   claim every a: K, b: K { map.has(a, b) == (old map).has(a, b) }
   claim map.size == old map.size
 
-  if not is_ordered(factor) { fail :unordered_value }
-  if map.rows.any_value(value => not is_ordered(value * factor)) { fail :unordered_value }
+  if has_nan(factor) { fail :unordered_value }
+  if map.rows.any_value(value => has_nan(value * factor)) { fail :unordered_value }
 
   // The old order can't be kept: a negative factor reverses it, and rounding can make values tie.
   map.rows.replace_values(value => value * factor)
@@ -341,13 +341,15 @@ pub fn PairMap.merge<K: Key + Ordered + Copy + Owned, V: Ordered + Copy + Owned,
 ) -> ignorable V? fails Refusal | E {
   // It succeeds exactly when the keys differ and the rule has a usable answer for each third key.
   spec can_merge = kept != retired and every third: K {
-    if (old self).sides_toward(third, kept, retired) is some(sides) {
+    if (old self).expected_sides(kept, retired, third) is some(sides) {
       rule(third, sides) returns answer and if answer is some(value) { value == value }
     }
   }
 
   spec rule_never_fails = every third: K {
-    if (old self).sides_toward(third, kept, retired) is some(sides) { rule(third, sides) succeeds }
+    if (old self).expected_sides(kept, retired, third) is some(sides) {
+      rule(third, sides) succeeds
+    }
   }
 
   claim succeeds == can_merge
@@ -394,9 +396,7 @@ pub fn PairMap.merge<K: Key + Ordered + Copy + Owned, V: Ordered + Copy + Owned,
   thirds = @third_keys(kept, retired)
   answers = thirds.map(third => rule(third, try @sides(kept, retired, third)))
 
-  if answers.any(answer => answer is some(value) and not is_ordered(value)) {
-    fail :unordered_value
-  }
+  if answers.any(answer => answer is some(value) and has_nan(value)) { fail :unordered_value }
 
   between = @remove(kept, retired)
   @remove_key(retired)
@@ -453,7 +453,7 @@ fn PairMap.third_keys(self, kept: K, retired: K) -> List<K> {
 
   var thirds = @partner_keys(kept).filter(third => third != retired)
   thirds.append(@partner_keys(retired).filter(third => third != kept and not @has(kept, third)))
-  proof keys_are_ordered<K>()
+  proof key_order_is_total<K>()
   prove is_strict_weak_order(thirds, (a, b) => a < b)
   thirds.sort()
   prove thirds.all_distinct(key => key)
@@ -477,11 +477,11 @@ fn PairMap.sides(self, kept: K, retired: K, third: K) -> Sides<V>? {
   }
 }
 
-fn is_better<K: Ordered, V: Ordered>(a: Partner<K, V>, b: Partner<K, V>) -> Bool {
+fn is_lower_partner<K: Ordered, V: Ordered>(a: Partner<K, V>, b: Partner<K, V>) -> Bool {
   a.value < b.value or (a.value == b.value and a.key < b.key)
 }
 
-fn is_lower<K: Ordered, V: Ordered>(a: Pair<K, V>, b: Pair<K, V>) -> Bool {
+fn is_lower_pair<K: Ordered, V: Ordered>(a: Pair<K, V>, b: Pair<K, V>) -> Bool {
   if a.value != b.value { return a.value < b.value }
   if a.first != b.first { return a.first < b.first }
   a.second < b.second
@@ -489,4 +489,4 @@ fn is_lower<K: Ordered, V: Ordered>(a: Pair<K, V>, b: Pair<K, V>) -> Bool {
 
 // A NaN is neither below nor above any number, so a row that held one would have no true minimum.
 // It's the only value that differs from itself, along with the lists and records that hold one.
-fn is_ordered<V: Equal>(value: V) -> Bool { value == value }
+fn has_nan<V: Equal>(value: V) -> Bool { value != value }

@@ -14,7 +14,7 @@ pub type Ranking<K: Key + Ordered + Copy + Owned, V: Ordered + Copy + Owned> {
   winners: List<Int>,
   peak: Peak,
 } where winners.size == entries.size
-  claim every _, value in @entries { is_number(value) }  // None is a NaN.
+  claim every _, value in @entries { has_no_nan(value) }
   claim all_decided(@winners, @entries)
 
 pub fn Ranking.new() -> Ranking<K, V> {
@@ -134,7 +134,7 @@ fn replay<K: Key + Ordered, V: Ordered>(
   changed: Int,
 ) {
   require 0 <= start < winners.size <= entries.size
-  proved require all_ordered(entries) and awaits_replay(winners, entries, start, changed)
+  proved require no_value_has_nan(entries) and awaits_replay(winners, entries, start, changed)
   claim never panics
   claim winners.size == old winners.size and all_decided(winners, entries)
 
@@ -162,7 +162,7 @@ fn replay<K: Key + Ordered, V: Ordered>(
 // Returns the winner among the entry at `at` and the winners of its children.
 fn play<K: Key + Ordered, V: Ordered>(winners: [Int], entries: Map<K, V>, at: Int) -> Int {
   require 0 <= at < winners.size <= entries.size
-  proved require all_ordered(entries)
+  proved require no_value_has_nan(entries)
   proved require every below in at + 1..winners.size {
     wins(entries, winners.size, below, winners[below])
   }

@@ -57,7 +57,7 @@ fn PairMap.merge_extremes(edit self, kept: K, retired: K, extreme: Extreme) {
     invariant @is_partly_merged(without, kept, partners, _rest, extreme.linkage())
 
     prove identical(@get(kept, third), without.get(kept, third))
-    proof holds_no_nan(self, kept, third)
+    proof stored_value_has_no_nan(self, kept, third)
     proof extreme_combines(extreme, @get(kept, third), value)
     if @get(kept, third) is some(current) and not extreme.prefers(value, current) { continue }
     @store(kept, third, value)

@@ -120,7 +120,7 @@ pub fn PairMap.cluster_by_rule<K: Key + Ordered + Copy + Owned, V: Ordered + Cop
       })
     })
 
-    proof pairs_only_groups(run, merge, before)
+    proof only_groups_stay_paired(run, merge, before)
     prove run.is_due(merge)
     run.record(merge)
   }

@@ -36,7 +36,7 @@ fn merge_means<K: Key + Ordered + Copy + Owned>(
     invariant map.is_partly_merged(without, kept, partners, _rest, :mean)
 
     prove identical(map.get(kept, third), without.get(kept, third))
-    proof holds_no_nan(map, kept, third)
+    proof stored_value_has_no_nan(map, kept, third)
     var mean = moving, tally = tallies.remove(retired, third, moving)
     if map.get(kept, third) is some(current) {
       (mean, tally) = pooled(current, tallies.remove(kept, third, current), mean, tally)

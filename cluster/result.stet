@@ -16,7 +16,7 @@ pub type Clustering<K: Key + Ordered + Copy + Owned, V: Ordered + Copy + Owned> 
 
 fn Clustering.new(take keys: List<K>, take history: List<Merge<K, V>>) -> Clustering<K, V> {
   claim identical(result.keys, old keys) and identical(result.history, old history)
-  claim if only_merges(old keys, old history) { result.knows_final_groups() }
+  claim if has_every_retired_key(old keys, old history) { result.knows_final_groups() }
 
   var ended_in = destinations(history)
   for at, key in keys {
@@ -75,7 +75,7 @@ pub fn Clustering.groups_after(self, merge_count: Int) -> List<Group<K>> {
   }
 
   var groups = by_group.map((key, members) => Group { key, members })
-  proof keys_are_ordered<K>()
+  proof key_order_is_total<K>()
   prove is_strict_weak_order(groups, (a, b) => a.key < b.key)
   groups.sort_with((a, b) => a.key < b.key)
   prove groups.all_distinct(group => group.key)

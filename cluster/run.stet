@@ -43,11 +43,11 @@ fn Run.new(map: PairMap<K, V>, limit: V?, group_count: Int?, further_keys: [K]) 
 
   claim if succeeds { identical(result.map, map) and result.history.size == 0 }
 
-  if limit is some(value) and not is_ordered(value) { fail :unordered_value }
+  if limit is some(value) and has_nan(value) { fail :unordered_value }
 
   var keys = map.keys()
   keys.extend(further_keys)
-  proof keys_are_ordered<K>()
+  proof key_order_is_total<K>()
   prove is_strict_weak_order(keys, (a, b) => a < b)
   keys.sort()
   keys.dedup()

@@ -61,13 +61,13 @@ spec fn PairMap.is_partly_merged(
     }
 }
 
-proof fn values_are_ordered<V: Ordered>() {
+proof fn value_order_is_transitive<V: Ordered>() {
   claim every a: V, b: V, c: V {
     if a <= b and b <= c { a <= c }
   }
 }
 
-proof fn holds_no_nan<K: Key + Ordered + Copy + Owned, V: Ordered + Copy + Owned>(
+proof fn stored_value_has_no_nan<K: Key + Ordered + Copy + Owned, V: Ordered + Copy + Owned>(
   map: PairMap<K, V>,
   a: K,
   b: K,
@@ -119,7 +119,7 @@ proof fn after_linkage_merge<K: Key + Ordered + Copy + Owned, V: Ordered + Copy 
   linkage_only_moves_pairs(recorded, before, run.map, linkage)
 
   // So only groups are still paired, as under every linkage.
-  pairs_only_groups(run, merge, before)
+  only_groups_stay_paired(run, merge, before)
   stays_linked(stored, run.history, recorded, before, run.map, linkage)
 }
 
@@ -142,7 +142,7 @@ proof fn linkage_only_moves_pairs<K: Key + Ordered + Copy + Owned, V: Ordered + 
   }
 }
 
-proof fn pairs_only_groups<K: Key + Ordered + Copy + Owned, V: Ordered + Copy + Owned>(
+proof fn only_groups_stay_paired<K: Key + Ordered + Copy + Owned, V: Ordered + Copy + Owned>(
   run: Run<K, V>,
   merge: NextMerge<K, V>,
   before: PairMap<K, V>,
@@ -153,7 +153,7 @@ proof fn pairs_only_groups<K: Key + Ordered + Copy + Owned, V: Ordered + Copy + 
     if before.has(a, b) { is_group(run.keys, run.history, a) }
   }
 
-  claim run.map.retires(merge.retired, run.keys, run.history)
+  claim run.map.pairs_only_groups_except(merge.retired, run.keys, run.history)
 }
 
 proof fn stays_linked<K: Key + Ordered + Copy + Owned, V: Ordered + Copy + Owned>(
@@ -279,7 +279,7 @@ proof fn links_pool<K: Key + Ordered + Copy + Owned, V: Ordered + Copy + Owned>(
   require linkage.combines(kept, retired, merged)
   claim linkage.allows(merged, stored, merges, merge.kept, third)
 
-  values_are_ordered<V>()
+  value_order_is_transitive<V>()
   prove every a: K, b: K {
     identical(
       stored.across(merges, merge.kept, third, a, b),

@@ -5,7 +5,7 @@
 
 part of pairmap
 
-proof fn keys_are_ordered<K: Key + Ordered>() {
+proof fn key_order_is_total<K: Key + Ordered>() {
   claim every a: K, b: K {
     if a < b { not (b < a) and a != b } else { a == b or b < a }
   }
@@ -17,18 +17,18 @@ proof fn keys_are_ordered<K: Key + Ordered>() {
 
 proof fn partners_can_be_sorted<K: Key + Ordered, V: Ordered>(partners: [Partner<K, V>]) {
   require every partner in partners { partner.value == partner.value }
-  claim is_strict_weak_order(partners, is_better)
+  claim is_strict_weak_order(partners, is_lower_partner)
 }
 
 proof fn partners_are_in_order<K: Key + Ordered, V: Ordered>(partners: [Partner<K, V>]) {
   require every partner in partners { partner.value == partner.value }
-  require partners.all_distinct(partner => partner.key), partners.sorted(is_better)
+  require partners.all_distinct(partner => partner.key), partners.sorted(is_lower_partner)
   claim partners.strictly_sorted(partner_precedes)
 }
 
 proof fn pairs_are_in_order<K: Key + Ordered, V: Ordered>(pairs: [Pair<K, V>]) {
   require every pair in pairs { pair.value == pair.value }
-  require pairs.all_distinct(pair => (pair.first, pair.second)), pairs.sorted(is_lower)
+  require pairs.all_distinct(pair => (pair.first, pair.second)), pairs.sorted(is_lower_pair)
   claim pairs.strictly_sorted(pair_precedes)
 }
 

@@ -2,6 +2,7 @@
 
 part of pairmap
 
+// The run has these options, and its keys are those of this map and the further keys.
 spec fn Run.began_with(
   self,
   map: PairMap<K, V>,
@@ -15,6 +16,7 @@ spec fn Run.began_with(
     and are_keys_of(@keys, map, further_keys)
 }
 
+// What holds between merges: the run agrees with its history, and only groups are paired.
 spec fn Run.is_sound(self) -> Bool {
   @follows_history() and not is_nan_limit(@limit) and every a: K, b: K {
     if @map.has(a, b) { is_group(@keys, @history, a) }
@@ -32,10 +34,16 @@ spec fn Run.is_due(self, merge: NextMerge<K, V>) -> Bool {
   @follows_history()
     and not is_nan_limit(@limit)
     and @may_follow(@history, @as_recorded(merge))
-    and @map.retires(merge.retired, @keys, @history)
+    and @map.pairs_only_groups_except(merge.retired, @keys, @history)
 }
 
-spec fn PairMap.retires(self, retired: K, keys: [K], earlier: [Merge<K, V>]) -> Bool {
+// Every key that has a pair is a group that the earlier merges left, and isn't the retired one.
+spec fn PairMap.pairs_only_groups_except(
+  self,
+  retired: K,
+  keys: [K],
+  earlier: [Merge<K, V>],
+) -> Bool {
   every a: K, b: K {
     if @has(a, b) { a != retired and is_group(keys, earlier, a) }
   }
@@ -58,7 +66,8 @@ spec fn Run.may_follow(self, earlier: [Merge<K, V>], merge: Merge<K, V>) -> Bool
     and is_wanted(merge.value, groups_left(@keys, earlier), @limit, @group_count)
 }
 
-spec fn only_merges<K: Key, V>(keys: [K], merges: [Merge<K, V>]) -> Bool {
+// Each key that the merges retire is one of these keys.
+spec fn has_every_retired_key<K: Key, V>(keys: [K], merges: [Merge<K, V>]) -> Bool {
   every merge in merges { keys.has(merge.retired) }
 }
 

@@ -22,12 +22,12 @@ spec fn is_under(at: Int, top: Int) -> Bool {
   top >= 0 and (at == top or (at > top and is_under((at - 1) / 2, top)))
 }
 
-spec fn all_ordered<K: Key, V: Equal>(entries: Map<K, V>) -> Bool {
-  every at in 0..entries.size { is_number(entries.value_at(at)) }
+spec fn no_value_has_nan<K: Key, V: Equal>(entries: Map<K, V>) -> Bool {
+  every at in 0..entries.size { has_no_nan(entries.value_at(at)) }
 }
 
-// Whether a value is free of NaNs.
-spec fn is_number<V: Exact + Equal>(value: V) -> Bool {
+// Only a NaN differs from itself, along with the lists and records that hold one.
+spec fn has_no_nan<V: Exact + Equal>(value: V) -> Bool {
   opaque
   value == value
 }
@@ -97,7 +97,7 @@ spec fn awaits_replay<K: Key + Ordered, V: Ordered>(
 proof fn one_ranks_first<K: Exact + Ordered, V: Exact + Ordered>(a: V, a_key: K, b: V, b_key: K) {
   about ranks_before(a, a_key, b, b_key)
   claim not (ranks_before(a, a_key, b, b_key) and ranks_before(b, b_key, a, a_key))
-  claim if is_number(a) and is_number(b) and a_key != b_key {
+  claim if has_no_nan(a) and has_no_nan(b) and a_key != b_key {
     ranks_before(a, a_key, b, b_key) or ranks_before(b, b_key, a, a_key)
   }
 }
@@ -111,7 +111,7 @@ proof fn ranks_are_transitive<K: Exact + Ordered, V: Exact + Ordered>(
   c_key: K,
 ) {
   about ranks_before(a, a_key, b, b_key), ranks_before(a, a_key, c, c_key)
-  claim if is_number(a) and is_number(b) and is_number(c) and ranks_before(a, a_key, c, c_key) {
+  claim if has_no_nan(a) and has_no_nan(b) and has_no_nan(c) and ranks_before(a, a_key, c, c_key) {
     ranks_before(a, a_key, b, b_key) or ranks_before(b, b_key, c, c_key)
   }
 }
@@ -142,7 +142,7 @@ proof fn after_change<K: Key + Ordered, V: Ordered>(
   changed: Int,
 ) {
   require winners.size <= before.size, winners.size <= after.size, changed >= 0
-  require all_ordered(before), all_decided(winners, before)
+  require no_value_has_nan(before), all_decided(winners, before)
   require every at in 0..winners.size {
     at == changed
       or (after.key_at(at) == before.key_at(at)
@@ -157,7 +157,7 @@ proof fn after_change<K: Key + Ordered, V: Ordered>(
 }
 
 proof fn after_leave<K: Key + Ordered, V: Ordered>(winners: [Int], entries: Map<K, V>) {
-  require 1 < winners.size <= entries.size, all_ordered(entries), all_decided(winners, entries)
+  require 1 < winners.size <= entries.size, no_value_has_nan(entries), all_decided(winners, entries)
   claim awaits_replay(
     winners[..winners.size - 1],
     entries,
@@ -173,7 +173,7 @@ proof fn rest_stands<K: Key + Ordered, V: Ordered>(
   changed: Int,
 ) {
   require winners.size <= entries.size,
-    all_ordered(entries),
+    no_value_has_nan(entries),
     awaits_replay(winners, entries, at, changed)
   require winners[at] != changed, wins(entries, winners.size, at, winners[at])
   claim all_decided(winners, entries)

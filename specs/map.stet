@@ -20,7 +20,7 @@ spec fn PairMap.differs_only_at(self, before: PairMap<K, V>, a: K, b: K) -> Bool
 }
 
 // What a merge has to tell its rule about a key, or none if that isn't a third key.
-spec fn PairMap.sides_toward(self, third: K, kept: K, retired: K) -> Sides<V>? {
+spec fn PairMap.expected_sides(self, kept: K, retired: K, third: K) -> Sides<V>? {
   if third == kept or third == retired { return none }
   if @get(kept, third) is some(a) {
     if @get(retired, third) is some(b) { :both(a, b) } else { :only_kept(a) }
