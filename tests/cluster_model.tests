@@ -3,10 +3,8 @@
 
 import pairmap { Clustering, Group, Merge, Merging, Pair, PairMap, Refusal, Sides, cluster_by_mean }
 import random
-import ./worlds { World, key_count, value_count }
+import ./worlds { KeyCode, ValueCode, World, key_count }
 
-type KeyCode = Int where 0 <= it < key_count
-type ValueCode = Int where 0 <= it < value_count
 type GroupCount = Int where -1 <= it <= key_count
 type PairCount = Int where 0 <= it <= 100
 

@@ -1,4 +1,6 @@
 import pairmap { Pair, PairMap, Partner, Refusal }
+import ./samples { listed }
+import ./worlds { Route }
 
 test "both orders of a pair reach one entry" {
   var miles = PairMap<Text, Int>.new()
@@ -29,20 +31,17 @@ test "a key can't be paired with itself" {
   expect map.get(1, 1) is none and map.remove(1, 1) is none
 }
 
-data Route { hours: F64, changes: Int }
-Route is Ordered
-
 test "a NaN is refused, even inside a value" {
   var map = PairMap<Int, F64>.new()
   map.set(1, 2, F64.infinity())
-  expect map.set(1, 2, 0.0 / 0.0) fails :unordered_value
+  expect map.set(1, 2, F64.nan()) fails :unordered_value
   expect map.get(1, 2) == F64.infinity()
 
   var routes = PairMap<Int, Route>.new()
-  expect routes.set(1, 2, Route { hours: 0.0 / 0.0, changes: 1 }) fails :unordered_value
+  expect routes.set(1, 2, Route { hours: F64.nan(), changes: 1 }) fails :unordered_value
 
   var lists = PairMap<Int, List<F64>>.new()
-  expect lists.set(1, 2, [1.0, 0.0 / 0.0]) fails :unordered_value
+  expect lists.set(1, 2, [1.0, F64.nan()]) fails :unordered_value
 }
 
 test "a refusal says why" {
@@ -101,7 +100,7 @@ test "partners and pairs are listed from the lowest up, and keys in their own or
   expect map.keys() == ["a", "b", "c", "d"] and map.key_count() == 4
   expect map.partners("b").map(partner => "{partner.key}{partner.value}") == ["c1", "d1", "a2"]
   expect map.partner_count("b") == 3 and map.partner_count("z") == 0
-  expect map.pairs().map(pair => "{pair.first}{pair.second}{pair.value}") == ["bc1", "bd1", "ab2"]
+  expect listed(map) == ["b-c 1", "b-d 1", "a-b 2"]
 }
 
 test "removing a key removes all its pairs, and its partners fall back on their next best" {

@@ -1,25 +1,16 @@
 import pairmap { PairMap, Sides }
+import ./samples { listed, map_of }
 
 // The keys to merge are a and b. Both know x, only a knows y, and only b knows w.
 fn sample() -> PairMap<Text, F64> {
-  var map = PairMap<Text, F64>.new()
-  pairs = [
+  map_of([
     ("a", "b", 1.0),
     ("y", "a", 4.0),
     ("a", "x", 2.0),
     ("x", "b", 3.0),
     ("b", "w", 6.0),
     ("x", "z", 7.0),
-  ]
-  for (a, b, value) in pairs {
-    map.set(a, b, value) catch _ { panic("the sample is valid") }
-  }
-
-  map
-}
-
-fn listed(map: PairMap<Text, F64>) -> Text {
-  map.pairs().map(pair => "{pair.first}{pair.second}{pair.value}").join(" ")
+  ])
 }
 
 fn total(_third: Text, sides: Sides<F64>) -> F64? {
@@ -32,7 +23,7 @@ fn total(_third: Text, sides: Sides<F64>) -> F64? {
 test "a merge combines values, retires a key and hands back the value between the two" {
   var map = sample()
   expect map.merge("a", "b", total) == 1.0
-  expect listed(map) == "ay4 ax5 aw6 xz7" and not map.has_key("b")
+  expect listed(map) == ["a-y 4", "a-x 5", "a-w 6", "x-z 7"] and not map.has_key("b")
   expect map.best_partner("w")?.key == "a" and map.lowest_pair()?.second == "y"
 }
 
@@ -49,23 +40,23 @@ test "the rule is told which side has no value, once for each third key, in key 
 test "a rule that returns none leaves that third key unpaired" {
   var map = sample()
   map.merge("a", "b", (_, sides) => if sides is :both(a, b) { max(a, b) } else { none })
-  expect listed(map) == "ax3 xz7" and map.keys() == ["a", "x", "z"]
+  expect listed(map) == ["a-x 3", "x-z 7"] and map.keys() == ["a", "x", "z"]
 }
 
 test "the two keys needn't be paired" {
   var map = sample()
   expect map.merge("z", "a", total) is none
-  expect listed(map) == "bz1 bx3 yz4 bw6 xz9"
+  expect listed(map) == ["b-z 1", "b-x 3", "y-z 4", "b-w 6", "x-z 9"]
 }
 
 test "merging into a new key renames one, and a new key's merge only asks about the kept side" {
   var map = sample()
   expect map.merge("c", "b", total) is none
-  expect listed(map) == "ac1 ax2 cx3 ay4 cw6 xz7"
+  expect listed(map) == ["a-c 1", "a-x 2", "c-x 3", "a-y 4", "c-w 6", "x-z 7"]
 
   expect map.merge("x", "new", (_, sides) => if sides is :only_kept(value) { -value } else { none })
     is none
-  expect listed(map) == "xz-7 cx-3 ax-2 ac1 ay4 cw6"
+  expect listed(map) == ["x-z -7", "c-x -3", "a-x -2", "a-c 1", "a-y 4", "c-w 6"]
 }
 
 test "merging the last pair empties the map" {
@@ -83,7 +74,7 @@ test "a merge that fails changes nothing, however far it had got" {
   bad = each("w", "x", "y")
   expect map.merge("a", "a", total) fails :same_key
   expect map.merge("a", "b", (third, _) => if third == bad {
-    0.0 / 0.0
+    F64.nan()
   } else {
     0.0
   }) fails :unordered_value
@@ -98,7 +89,7 @@ test "a merge that fails changes nothing, however far it had got" {
   expect map.merge("a", "b", (third, _) => if third == "y" {
     fail NoPrice { key: third }
   } else {
-    0.0 / 0.0
+    F64.nan()
   }) fails NoPrice { key: "y" }
 
   expect listed(map) == listed(sample())

@@ -3,7 +3,7 @@
 
 import pairmap { Pair, PairMap, Partner, Sides }
 import random
-import ./worlds { World, key_count, value_count }
+import ./worlds { KeyCode, ValueCode, World, key_count, value_count }
 
 type Model { ranks: List<Int>, pairs: List<ModelPair> = [] }
 data ModelPair { low: Int, high: Int, value: Int }
@@ -84,9 +84,6 @@ fn lopsided_rule(third: Int, sides: Sides<Int>) -> Int? {
   value = (mixed + third).floor_mod(value_count + 1)
   if value == value_count { none } else { value }
 }
-
-type KeyCode = Int where 0 <= it < key_count
-type ValueCode = Int where 0 <= it < value_count
 
 type Step =
   | set(KeyCode, KeyCode, ValueCode)

@@ -1,6 +1,7 @@
 import pairmap { Pair, PairMap, Partner, scale }
 import random
 import ./samples { cities, listed, map_of, merges, triangle }
+import ./worlds { KeyCode, key_count }
 
 const infinity = F64.infinity()
 
@@ -56,8 +57,8 @@ test "a run sees the scaled values, and its history isn't scaled afterward" {
 
 test "a NaN factor is refused, even on an empty map" {
   var map = cities(), empty = PairMap<Text, F64>.new()
-  expect scale(edit map, 0.0 / 0.0) fails :unordered_value
-  expect scale(edit empty, 0.0 / 0.0) fails :unordered_value
+  expect scale(edit map, F64.nan()) fails :unordered_value
+  expect scale(edit empty, F64.nan()) fails :unordered_value
   expect map.pairs() == cities().pairs() and empty.is_empty()
 }
 
@@ -124,10 +125,7 @@ const edges: List<F64> = [
   infinity,
 ]
 
-const key_count = 12
-
-type KeyCode = Int where 0 <= it < key_count
-type EdgeCode = Int where 0 <= it < 11
+type EdgeCode = Int where 0 <= it < edges.size
 type Number = edge(EdgeCode) | negated_edge(EdgeCode) | other(F64)
 type Step = set(KeyCode, KeyCode, Number) | remove_key(KeyCode) | scale(Number)
 

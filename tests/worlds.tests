@@ -1,9 +1,12 @@
-// The keys and values that model.tests draws from. The model only knows each one by its position
-// here, its "code", so it never relies on how the real type compares.
+// The keys and values that generated tests draw from. Each one's position here is its "code". The
+// model in model.tests only knows the codes, so it never relies on how the real type compares.
 
 // There are few keys and values, so that steps often meet and tie.
 pub const key_count = 12
 pub const value_count = 7
+
+pub type KeyCode = Int where 0 <= it < key_count
+pub type ValueCode = Int where 0 <= it < value_count
 
 pub data World<K, V> {
   keys: List<K>,  // In ascending order.
@@ -58,7 +61,7 @@ pub fn lists_and_lists() -> World<List<Int>, List<F64>> {
     keys: [[], [-1], [-1, 9], [0], [0, -1], [0, 0], [0, 0, 0], [0, 1], [1], [1, 0], [2], [256]],
     values: [[], [-F64.infinity(), 9.0], [-0.0], [0.0], [0.0, 1.0], [-0.0, 2.0], [F64.infinity()]],
     ranks: [0, 1, 2, 2, 3, 4, 5],
-    nan: [1.0, 0.0 / 0.0],
+    nan: [1.0, F64.nan()],
     is_same: is_same_list,
   }
 }
@@ -78,7 +81,7 @@ pub fn records_and_records() -> World<Seat, Route> {
     }),
     values: routes.list().map(((hours, changes)) => Route { hours, changes }),
     ranks: [0, 1, 2, 2, 3, 4, 5],
-    nan: Route { hours: 0.0 / 0.0, changes: 0 },
+    nan: Route { hours: F64.nan(), changes: 0 },
     is_same: is_same_route,
   }
 }
@@ -88,7 +91,7 @@ fn with_floats<K>(take keys: List<K>) -> World<K, F64> {
     keys,
     values: [-F64.infinity(), -1.5, -0.0, 0.0, 5e-324, F64.max_value(), F64.infinity()],
     ranks: [0, 1, 2, 2, 3, 4, 5],
-    nan: 0.0 / 0.0,
+    nan: F64.nan(),
     is_same: is_same_float,
   }
 }
