@@ -109,7 +109,8 @@ proof fn after_linkage_merge<K: Key + Ordered + Copy + Owned, V: Ordered + Copy 
 ) {
   spec recorded = run.as_recorded(merge)
 
-  require Run { ..run, map: before }.is_sound(), run.may_follow(run.history, recorded)
+  require run.follows_history(), not is_nan_limit(run.limit), run.may_follow(run.history, recorded)
+  require before.pairs_only_groups(run.keys, run.history)
   require before.links_groups(stored, run.history, linkage)
   require run.map.is_merge_of(before, merge.kept, merge.retired, linkage)
 
@@ -149,10 +150,7 @@ proof fn only_groups_stay_paired<K: Key + Ordered + Copy + Owned, V: Ordered + C
 ) {
   require run.map.only_moves_pairs(before, merge.kept, merge.retired)
   require is_group(run.keys, run.history, merge.kept)
-  require every a: K, b: K {
-    if before.has(a, b) { is_group(run.keys, run.history, a) }
-  }
-
+  require before.pairs_only_groups(run.keys, run.history)
   claim run.map.pairs_only_groups_except(merge.retired, run.keys, run.history)
 }
 

@@ -18,9 +18,7 @@ spec fn Run.began_with(
 
 // What holds between merges: the run agrees with its history, and only groups are paired.
 spec fn Run.is_sound(self) -> Bool {
-  @follows_history() and not is_nan_limit(@limit) and every a: K, b: K {
-    if @map.has(a, b) { is_group(@keys, @history, a) }
-  }
+  @follows_history() and not is_nan_limit(@limit) and @map.pairs_only_groups(@keys, @history)
 }
 
 // The entry that a merge of two different groups should get in the history.
@@ -35,6 +33,13 @@ spec fn Run.is_due(self, merge: NextMerge<K, V>) -> Bool {
     and not is_nan_limit(@limit)
     and @may_follow(@history, @as_recorded(merge))
     and @map.pairs_only_groups_except(merge.retired, @keys, @history)
+}
+
+// Every key that has a pair is a group that the merges leave.
+spec fn PairMap.pairs_only_groups(self, keys: [K], merges: [Merge<K, V>]) -> Bool {
+  every a: K, b: K {
+    if @has(a, b) { is_group(keys, merges, a) }
+  }
 }
 
 // Every key that has a pair is a group that the earlier merges left, and isn't the retired one.
