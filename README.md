@@ -1,7 +1,8 @@
 # pairmap
-A map from unordered pairs of keys to values, for distances, compatibility ratings or shared expenses. It keeps each key's lowest-valued partner and the lowest pair overall current, merges two keys under a rule that you supply, and clusters a whole map in one call.
+This Stet package stores values that belong to two things at once, in no particular order, such as distances, compatibility ratings or shared expenses. Its map always knows each key's lowest-valued partner, and the lowest pair overall. You can merge two keys under a rule that you supply, or cluster the whole map in one call.
 
-Add it to a Stet project with `stet add PATH_TO_THIS_FOLDER local/pairmap`.
+## Getting started
+Add the package to a Stet project with `stet add PATH_TO_THIS_FOLDER local/pairmap`. Then put this program in src/main.stet, and run it with `stet run`. It stores what four people have spent together, finds one's best partner, and merges two of them.
 
 ```stet
 import local/pairmap { PairMap }
@@ -13,7 +14,9 @@ fn main() {
   spent.set("Bob", "Cy", 5)
   spent.set("Bob", "Di", 8)
 
-  if spent.best_partner("Cy") is some(best) { Console.print("{best.key} {best.value}") }  // Bob 5
+  if spent.best_partner("Cy") is some(best) {
+    Console.print("Cy spent least with {best.key}: {best.value}")
+  }
 
   // Ann takes over Bob's accounts.
   between = spent.merge("Ann", "Bob", (_third, sides) => match sides {
@@ -21,11 +24,18 @@ fn main() {
     :only_kept(amount) | :only_retired(amount) => amount
   })
 
-  if between is some(amount) { Console.print("{amount} was between them") }  // 30 was between them
-  for partner in spent.partners("Ann") {
-    Console.print("{partner.key} {partner.value}")  // Di 8, and then Cy 17
-  }
+  if between is some(amount) { Console.print("Ann and Bob had {amount} between them") }
+  for partner in spent.partners("Ann") { Console.print("Ann and {partner.key}: {partner.value}") }
 }
+```
+
+It prints this:
+
+```text
+Cy spent least with Bob: 5
+Ann and Bob had 30 between them
+Ann and Di: 8
+Ann and Cy: 17
 ```
 
 demo/main.stet is a longer program, which clusters cities by distance. Build it with `stet build demo/main.stet -o tmp/demo`.
@@ -62,6 +72,8 @@ Import `scale` beside `PairMap`, and `scale(edit km, 1000.0)` turns kilometers i
 The factor may be negative, zero or infinite. Best partners and the lowest pair follow the new values, and values that have become equal tie like any others. Scaling all two million pairs of 2,000 keys took about 30 ms, where listing them and storing each again took about 500 ms.
 
 ### Clustering
+This program groups cities until no two groups are within a mean distance of 1,000 km.
+
 ```stet
 import local/pairmap { PairMap, cluster_by_mean }
 
@@ -73,11 +85,16 @@ fn main() {
   km.set("Lisbon", "Paris", 1450.0)
 
   clustering = cluster_by_mean(edit km, limit: 1000.0, further_keys: ["Oslo"])
-  for group in clustering.groups() {
-    // Lisbon: Lisbon, then London: Berlin London Paris, then Oslo: Oslo
-    Console.print("{group.key}: {group.members.join(" ")}")
-  }
+  for group in clustering.groups() { Console.print("{group.key}: {group.members.join(" ")}") }
 }
+```
+
+It prints each group's key, and then its members:
+
+```text
+Lisbon: Lisbon
+London: Berlin London Paris
+Oslo: Oslo
 ```
 
 Each key starts as a group of one. A run keeps merging the lowest pair. The group with more members keeps its key, and between equals the smaller key is kept. A group counts even when it has no pair left. The map ends up holding the values between the final groups and remembers nothing else, so a second run starts from groups of one.
@@ -117,7 +134,21 @@ A clustering run fails with `Refusal.unordered_value` for a NaN limit, a NaN fro
 
 If your rule fails with a `Refusal`, as it may if it changes a second map, `merge` or the run passes that on, and it looks like one of their own. To tell them apart, catch it in the rule.
 
-## What's proved
+## What's proved and what's only tested
+The proofs cover every call, for these types of keys and values, which proved.stet lists. `scale` and `cluster_by_mean` are proved for each of these keys, with F64 values.
+
+| Keys | Values |
+|-|-|
+| Whole numbers of every size: u8, u16, u32, u64, i8, i16, i32, Int and i128 | F64 |
+| Int | Int |
+| Text | F64 |
+| `(Int, Text)` | Int |
+| `List<Int>` | `List<F64>` |
+| A record of an Int and a Text | A record of an F64 and an Int |
+
+Other types run the same code, but the list below isn't proved for them. The proofs are for rules that have no side effects, and that return or fail. A panic in your own rule is still a panic.
+
+**These are proved.**
 - Both orders of a pair have the same value. `set` and `remove` change that pair and no other.
 - `best_partner` and `lowest_pair` return the true minimum, with ties settled by key order, and return none only if there's no pair to choose.
 - `remove_key` removes all of a key's pairs and no others, and returns how many there were.
@@ -128,39 +159,36 @@ If your rule fails with a `Refusal`, as it may if it changes a second map, `merg
 - After `scale`, each pair's value is its old value times the factor, and no pair is added or lost. It's refused exactly when the factor or some product is a NaN, and then changes nothing.
 - A clustering run covers the map's keys and `further_keys`. For any count, `groups_after` puts each key in exactly one group, the one that those merges leave it in, and lists groups and members in key order. `group_of` gives each key's final group.
 - Each merge in a run's history joins two groups that existed at that point, keeps the right key and has the right member count.
-- A run picks the lowest pair for each merge. This is only partly proved: see "A run's history" below.
+- The step that picks a run's next merge gives the lowest pair and its value.
 - No merge in the history has a value above `limit`, or comes after the run is down to `group_count` groups. A run only stops at one of those two, or when no pair is left.
 - By nearest, farthest or mean, two groups are paired exactly when some pair was stored between their members. Their value is the lowest of those pairs by nearest, the highest by farthest, and within their range by mean. That holds before each merge, and in the map that's left.
 - A run that fails changes nothing, and a NaN limit is always refused. By nearest or farthest, nothing else is refused.
 - Every call ends, and none panics, short of storing more than 2^56 pairs.
 
-### Where the proofs stop
-- **Types.** The proofs are for these keys and values (proved.stet): whole numbers of every size (u8, u16, u32, u64, i8, i16, i32, Int and i128) and F64, Int and Int, Text and F64, `(Int, Text)` and Int, `List<Int>` and `List<F64>`, and a record of an Int and a Text with one of an F64 and an Int. `cluster_by_mean` is proved for whole-number and Text keys, and `scale` for all of these keys. Other types run the same code, but the list above isn't proved for them.
-- **Your rules.** The proofs are for rules that have no side effects, and that return or fail. A panic in your own rule is still a panic.
-- **A run's history.** The step that picks the next merge is proved to give the lowest pair and its value. That a run then merges that pair and records that value is only tested. The proof about `limit` goes by the recorded values.
-- **`get`.** It has no proof of its own. The other proofs say what it returns for a new map and after each change.
-- **Time and memory.** Nothing is proved about either, and a call can run out of memory.
+`get` has no proof of its own. The others say what it returns for a new map and after each change.
 
-### Checked at run time
-`stet add` says that the package has 1 call of `panic`, 14 unproved guards and 3 loops that may not terminate. That counts the checks which stay in the built code, such as on its internal indexes. For the types above, the loops are proved to end, the `panic` is proved never to be reached, 13 of the guards are proved never to fail, and the last is the limit of 2^56 pairs. For other types, the package proves none of that, and a check that failed would panic.
+**These are only tested,** by examples, and by comparing the package with plain, slow versions of it on generated maps.
+- A merge calls its rule once for each third key, in key order, and passes on the rule's own failure. The rule can tell a side of 0.0 from one of -0.0.
+- A run merges the pair that it picked, and records that pair's value. The proof about `limit` goes by the recorded values.
+- A run by mean gives the mean itself, and is refused only for a NaN limit or both infinities.
+- A run tells your rule the right values and counts, gives the map the rule's answers, and fails just when the limit is a NaN, or the rule fails or gives one. Each of its merges is a call of `merge`.
+- `groups` gives the groups after the last merge.
+- Each refusal has the right message.
+- Removed pairs give their memory back, and large maps are scaled and clustered quickly. Nothing is proved about time or memory, and a call can run out of memory.
 
-Those checks keep code under `must not panic` from changing a map or asking for a minimum. Write `must only panic explicitly` instead, or `claim never panics except [pairmap.one_more]` on your function.
-
-### Claims of your own
-Your release doesn't take the package's word. If your program has any claim, the release proves that the map's internal indexes and counts stay consistent for your keys and values. It also proves those of the package's claims that yours rest on, for your types and rules, but not the rest of the list above. The first release took from ten seconds to a minute or two.
+## What your release can rely on
+Your release doesn't take the package's word. If your program has any claim, the release proves that the map's internal indexes and counts stay consistent for your keys and values. It also proves those of the package's claims that yours rest on, for your types and rules, but not the rest of the proved list above. The first release took from ten seconds to a minute or two.
 
 | Your claim | What you can rely on | Tested by releasing it with |
 |-|-|-|
 | `claim never panics except [pairmap.one_more]` | It's released with every call of the package, so long as your own code can't panic. Your rule may fail or have side effects. | Whole-number keys of every size, and Size, Text, Char, tuple, list and record keys. The values were whole numbers, floats, Durations, tuples, lists or records. |
-| One that follows from the list above, such as `claim if succeeds { not map.has_key(retired) }` after a merge | The package's claims behind it are proved for whole-number keys of every size, and for the other types under "Types", with a rule that has no side effects. | Whole-number keys of every size, and Size, with Int or F64 values. |
+| One that follows from the proved list, such as `claim if succeeds { not map.has_key(retired) }` after a merge | The package's claims behind it are proved for whole-number keys of every size, and for the other types that the proofs cover, with a rule that has no side effects. | Whole-number keys of every size, and Size, with Int or F64 values. |
 
 The step from the package's claims to yours is still your own proof, and a false claim is still refused. With other types, your release searches for the package's proofs afresh. If it doesn't find one, it fails at a line of the package.
 
-### Only tested
-- That the rule is called once for each third key, in key order, that its own failure is the one that `merge` passes on, and that it can tell a side of 0.0 from one of -0.0.
-- That a run by mean gives the mean itself, and is refused only for a NaN limit or both infinities.
-- What a run tells its rule, that the map gets the rule's answers, and that the run fails just when the rule fails or gives a NaN. Each of its merges is a call of `merge`.
-- That `groups` gives the groups after the last merge.
-- The refusals' messages.
+`stet add` says that the package has 1 call of `panic`, 14 unproved guards and 3 loops that may not terminate. That counts the checks which stay in the built code, such as on its internal indexes. For the types that the proofs cover, the loops are proved to end, the `panic` is proved never to be reached, 13 of the guards are proved never to fail, and the last is the limit of 2^56 pairs. For other types, the package proves none of that, and a check that failed would panic.
 
-tests/model.tests compares every call with a plain list of pairs, over generated runs, for the five kinds of keys and values in tests/worlds.tests. Those runs include both zeros, infinities, NaNs and merges that are refused partway. tests/cluster_model.tests compares each linkage with a plain version, over generated maps and stops. tests/scaling.tests compares `scale` with storing each product, over generated runs. tests/memory.tests checks that removed pairs give their memory back. test/large_maps.stet checks and times maps of millions of pairs and runs on that hub and grid. The other scripts in test/ release programs that add the package and have claims of their own. Those in slow/ do so for the rest of the types under "Claims of your own", and take over half an hour, so run them by hand from this folder after changing a claim or a proof.
+Those checks keep code under `must not panic` from changing a map or asking for a minimum. Write `must only panic explicitly` instead, or `claim never panics except [pairmap.one_more]` on your function.
+
+## Changing the package
+AGENTS.md says where the code, the proofs and the tests are, and how to run them. NOTES.md has the rules that must always hold.
