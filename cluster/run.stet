@@ -48,6 +48,8 @@ fn Run.new(map: PairMap<K, V>, limit: V?, group_count: Int?, further_keys: [K]) 
   var keys = map.keys()
   keys.extend(further_keys)
   proof key_order_is_total<K>()
+
+  // A sort only promises its order if `<` is consistent on these keys.
   prove is_strict_weak_order(keys, (a, b) => a < b)
   keys.sort()
   keys.dedup()
@@ -118,6 +120,7 @@ fn Run.record(edit self, take merge: NextMerge<K, V>) {
           + if group == merge.kept { members_after(@keys, @history, merge.retired) } else { 0 }
     }
   } by {
+    // The kept group gains the retired one's members, and no other group changes.
     members_add_up(@keys, @history, recorded, group)
   }
 

@@ -117,6 +117,7 @@ proof fn after_linkage_merge<K: Key + Ordered + Copy + Owned, V: Ordered + Copy 
   claim run.is_due(merge)
   claim run.map.links_groups(stored, run.history + [recorded], linkage)
 
+  // The only new pairs are those that the kept key took over, as after a call of `merge`.
   linkage_only_moves_pairs(recorded, before, run.map, linkage)
 
   // So only groups are still paired, as under every linkage.
