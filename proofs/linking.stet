@@ -190,17 +190,7 @@ proof fn stays_linked<K: Key + Ordered + Copy + Owned, V: Ordered + Copy + Owned
       before.get(retired, third),
       after.get(kept, third),
     )
-    links_pool(
-      stored,
-      earlier,
-      merges,
-      merge,
-      third,
-      before.get(kept, third),
-      before.get(retired, third),
-      after.get(kept, third),
-      linkage,
-    )
+    links_to_third(stored, earlier, merges, merge, before, after, third, linkage)
     links_both_ways(stored, merges, kept, third, after.get(kept, third), linkage)
   }
 
@@ -254,6 +244,45 @@ proof fn links_stand<K: Key + Ordered + Copy + Owned, V: Ordered + Copy + Owned>
       identical(stored.across(merges, x, y, a, b), stored.across(earlier, x, y, a, b))
     }
   }
+}
+
+// This is `links_pool` for the values that two maps hold. If `stays_linked` took that step itself,
+// its search would be too long for some keys that are lists, which would block a user's release.
+proof fn links_to_third<K: Key + Ordered + Copy + Owned, V: Ordered + Copy + Owned>(
+  stored: PairMap<K, V>,
+  earlier: [Merge<K, V>],
+  merges: [Merge<K, V>],
+  merge: Merge<K, V>,
+  before: PairMap<K, V>,
+  after: PairMap<K, V>,
+  third: K,
+  linkage: Linkage,
+) {
+  require third != merge.kept, third != merge.retired
+  require every key: K {
+    group_after(merges, key) == group_after_one(merge, group_after(earlier, key))
+  }
+
+  require linkage.allows(before.get(merge.kept, third), stored, earlier, merge.kept, third)
+  require linkage.allows(before.get(merge.retired, third), stored, earlier, merge.retired, third)
+  require linkage.combines(
+    before.get(merge.kept, third),
+    before.get(merge.retired, third),
+    after.get(merge.kept, third),
+  )
+  claim linkage.allows(after.get(merge.kept, third), stored, merges, merge.kept, third)
+
+  links_pool(
+    stored,
+    earlier,
+    merges,
+    merge,
+    third,
+    before.get(merge.kept, third),
+    before.get(merge.retired, third),
+    after.get(merge.kept, third),
+    linkage,
+  )
 }
 
 // The pairs toward a third group are those that the kept group had, and those that the retired had.
