@@ -184,7 +184,7 @@ Your release doesn't take the package's word. If your program has any claim, the
 | `claim never panics except [pairmap.one_more]` | It's released with every call of the package, so long as your own code can't panic. Your rule may fail or have side effects. | Whole-number keys of every size, and Size, Text, Char, tuple, list and record keys. The values were whole numbers, floats, Durations, tuples, lists or records. |
 | One that follows from the proved list, such as `claim if succeeds { not map.has_key(retired) }` after a merge | The package's claims behind it are proved for whole-number keys of every size, and for the other types that the proofs cover, with a rule that has no side effects. | Whole-number keys of every size, and Size, with Int or F64 values. |
 
-The step from the package's claims to yours is still your own proof, and a false claim is still refused. With other types, your release searches for the package's proofs afresh. If it doesn't find one, it fails at a line of the package.
+The step from the package's claims to yours is still your own proof, and a false claim is still refused. With other types, your release searches for the package's proofs afresh. If it doesn't find one, it fails at a line of the package. That's also known to happen with one pair of the listed types: `claim map.pairs().size == map.size` was refused with `List<Int>` keys and `List<F64>` values.
 
 `stet add` says that the package has 1 call of `panic`, 14 unproved guards and 3 loops that may not terminate. That counts the checks which stay in the built code, such as on its internal indexes. For the types that the proofs cover, the loops are proved to end, the `panic` is proved never to be reached, 13 of the guards are proved never to fail, and the last is the limit of 2^56 pairs. For other types, the package proves none of that, and a check that failed would panic.
 
