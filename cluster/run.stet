@@ -47,9 +47,9 @@ fn Run.new(map: PairMap<K, V>, limit: V?, group_count: Int?, further_keys: [K]) 
 
   var keys = map.keys()
   keys.extend(further_keys)
-  proof key_order_is_total<K>()
 
   // A sort only promises its order if `<` is consistent on these keys.
+  proof key_order_is_total<K>()
   prove is_strict_weak_order(keys, (a, b) => a < b)
   keys.sort()
   keys.dedup()

@@ -138,6 +138,7 @@ proof fn linkage_only_moves_pairs<K: Key + Ordered + Copy + Owned, V: Ordered + 
   prove every a: K, b: K {
     if after.has(a, b) and a != merge.kept { before.has(a, b) or before.has(a, merge.retired) }
   } by {
+    // Both orders of a pair have the same value.
     prove identical(after.get(a, b), after.get(b, a))
     prove identical(before.get(a, b), before.get(b, a))
     prove identical(before.get(a, merge.retired), before.get(merge.retired, a))
@@ -183,6 +184,7 @@ proof fn stays_linked<K: Key + Ordered + Copy + Owned, V: Ordered + Copy + Owned
         and linkage.allows(after.get(kept, third), stored, merges, third, kept)
     }
   } by {
+    // Both groups had the right value toward the third, and the merge combined those two.
     prove linkage.allows(before.get(kept, third), stored, earlier, kept, third)
     prove linkage.allows(before.get(retired, third), stored, earlier, retired, third)
     prove linkage.combines(
@@ -197,6 +199,7 @@ proof fn stays_linked<K: Key + Ordered + Copy + Owned, V: Ordered + Copy + Owned
   prove every x: K, y: K {
     if x != y and x != kept and y != kept { linkage.allows(after.get(x, y), stored, merges, x, y) }
   } by {
+    // Two other groups keep the right value that they had, unless one is the retired group.
     prove linkage.allows(before.get(x, y), stored, earlier, x, y)
     links_stand(stored, earlier, merges, merge, x, y, before.get(x, y), linkage)
     prove identical(
@@ -205,6 +208,7 @@ proof fn stays_linked<K: Key + Ordered + Copy + Owned, V: Ordered + Copy + Owned
     )
   }
 
+  // So the kept group is right toward every other, including the retired one, which has no pairs.
   prove every other: K {
     if other != kept {
       linkage.allows(after.get(kept, other), stored, merges, kept, other)
